@@ -1,0 +1,22 @@
+# Notes
+
+## Open questions
+- **Is a flagged tag still used?** The spec only says that overlapping ranges are never trusted. For
+  now, a flagged valve is used if its tag still has one plain meaning, as 201-219 does in a corridor
+  that ends at 218, and its round repeats the warning. It isn't used if its rooms are in doubt.
+- **What do two valves with the same rooms mean?** They're taken to be on one pipe, so closing either
+  is enough. A hotel with separate hot and cold valves needs a valve file for each.
+- **May a repair close two valves?** The spec says "the working valve", so it may not. A repair that
+  no single valve isolates is listed as not planned.
+
+## Rules that must always hold
+1. The plumber never opens a live pipe: a repair's valve isn't stuck, and shuts off every room of
+   the repair.
+2. No more rooms lose water than have to: no other valve that could be used affects fewer.
+3. Every occupied room that loses water gets one notice, and no other room gets any.
+4. Valves whose ranges overlap without nesting are reported, and neither is ever used.
+5. No repair is forgotten: it's in one round, with all that need the same valve, or it's listed as
+   not planned.
+6. A range means the real rooms between its ends in strverscmp's order, and a missing end or
+   inconsistent zero padding is always flagged.
+7. Rounds and notices come in corridor order.
