@@ -1,0 +1,21 @@
+fn names(text: Str) -> List<Text> { rows(text, ["name"]).map(row => row.text("name")) }
+
+fn answers(text: Str) -> List<Bool> { rows(text, ["ok"]).map(row => row.yes_or_no("ok")) }
+
+test "a spreadsheet's export is read" {
+  expect names("\u{feff}Floor, Name \r\n1, 101\u{a0}\r\n,\r\n\r\n2,\"a, b\"\r\n") == ["101", "a, b"]
+  expect answers("ok\nyes\nNo\nY\nn\n") == [true, false, true, false]
+}
+
+test "a mistake is refused with its line" {
+  expect names("") fails BadLine { line: 1, .. }
+  expect names("room\n101\n") fails BadLine { line: 1, problem: "there's no column named name" }
+  expect names("name,Name\n1,2\n") fails BadLine { line: 1, .. }
+  expect names("name,x\n1,a\n\n,b\n") fails BadLine { line: 4, problem: "the name cell is blank" }
+  expect names("name\n1\02\n") fails BadLine { line: 2, .. }
+  expect answers("ok\nyes\nmaybe\n") fails BadLine { line: 3, .. }
+}
+
+test "a comma outside quotes can't drop half of a cell" {
+  expect names("name\n101-105,201-205\n") fails BadLine { line: 2, .. }
+}
