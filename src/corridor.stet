@@ -1,6 +1,6 @@
 // The hotel's real rooms, in corridor order, which is strverscmp's order of their names.
 import ./sheet
-import ./version_order
+import ./version_order { VersionOrder }
 
 // A room's position in corridor order.
 pub type RoomId = Int
@@ -36,3 +36,10 @@ pub fn Corridor.read(csv: Str) -> Corridor {
 }
 
 pub fn Corridor.find(self, name: Str) -> RoomId? { @ids.get(name) }
+
+// Returns the rooms from `first` to `last`, neither of which has to exist.
+pub fn Corridor.between(self, first: Str, last: Str) -> List<RoomId> {
+  start = @rooms.partition_point(room => VersionOrder.compare(room.name, first) < 0)
+  size = @rooms[start..].partition_point(room => VersionOrder.compare(room.name, last) <= 0)
+  List.filled_by(size, offset => start + offset)
+}

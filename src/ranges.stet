@@ -1,0 +1,92 @@
+// Expands handwritten ranges, such as "201-218, 3A-3F", against the real rooms.
+import unicode
+import ./corridor { Corridor, RoomId, separators }
+import ./spelling
+import ./version_order { VersionOrder }
+
+pub type Flaw =
+  | missing_end(Text)
+  | unlike_end(end: Text, nearest: Text)  // A missing end looks like a slip, as in 201-2018.
+  | backwards
+  | no_rooms
+  | ambiguous  // The rooms' own names have dashes, and the range can be read in several ways.
+
+// After the other flaws, a range still has one plain meaning.
+pub table leaves_doubt(flaw: Flaw) -> Bool {
+  :missing_end(_)   => false
+  :unlike_end(_, _) => true
+  :backwards        => true
+  :no_rooms         => true
+  :ambiguous        => true
+}
+
+pub data Flag { range: Text, flaw: Flaw }
+
+pub data Expansion { rooms: Set<RoomId>, flags: List<Flag> }
+
+pub fn expand(corridor: Corridor, written: Str) -> Expansion {
+  ranges = written.split_in(separators).map(part => unicode.trim(part)).filter(part => part != "")
+  var rooms = Set<RoomId>(), flags = List<Flag>()
+  if ranges.is_empty() { flags.push(Flag { range: written, flaw: :no_rooms }) }
+  for range in ranges {
+    (covered, flaws) = expand_range(corridor, range)
+    rooms.extend(covered)
+    for flaw in flaws { flags.push(Flag { range, flaw }) }
+  }
+
+  Expansion { rooms, flags }
+}
+
+// A single room is a range whose ends are the same.
+data Ends { first: Text, last: Text }
+
+fn Ends.names(self) -> List<Text> {
+  if @first == @last { [@first] } else { [@first, @last] }
+}
+
+fn Ends.real_count(self, corridor: Corridor) -> Int {
+  [@first, @last].count(end => corridor.find(end) is not none)
+}
+
+// A dash may join two ends, or be part of a name, as in B-1-B-9. The last reading is a single room.
+fn readings(range: Str) -> List<Ends> {
+  var found = List<Ends>()
+  for (at, char) in unicode.char_indices(range) {
+    if char is not '-' | '–' | '—' { continue }
+    first = unicode.trim(range[..at])
+    last = unicode.trim(range[at + char.utf8_size()..])
+    if first != "" and last != "" { found.push(Ends { first, last }) }
+  }
+
+  found.push(Ends { first: range, last: range })
+  found
+}
+
+fn expand_range(corridor: Corridor, range: Str) -> (List<RoomId>, List<Flaw>) {
+  candidates = readings(range)
+  if candidates.count(ends => ends.real_count(corridor) == 2) > 1 { return ([], [:ambiguous]) }
+  if corridor.find(range) is some(room) { return ([room], []) }
+
+  ends = candidates.max_by(each => each.real_count(corridor)) else panic("a range has a reading")
+  covered = corridor.between(ends.first, ends.last)
+  (covered, end_flaws(corridor, ends, covered))
+}
+
+fn end_flaws(corridor: Corridor, ends: Ends, covered: [RoomId]) -> List<Flaw> {
+  var flaws = List<Flaw>()
+  for end in ends.names() {
+    if corridor.find(end) is not none { continue }
+    flaws.push(:missing_end(end))
+    nearest = if end == ends.first { covered.first() } else { covered.last() }
+    name = corridor.rooms[nearest else continue].name
+    if spelling.form(name) != spelling.form(end) { flaws.push(:unlike_end(end, name)) }
+  }
+
+  if VersionOrder.compare(ends.first, ends.last) > 0 {
+    flaws.push(:backwards)
+  } else if covered.is_empty() {
+    flaws.push(:no_rooms)
+  }
+
+  flaws
+}

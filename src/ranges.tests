@@ -1,0 +1,59 @@
+import ./corridor { Room }
+
+data Outcome { rooms: Text, flaws: List<Flaw> = [] }
+
+// Both `names` and the outcome's rooms are names with spaces between them.
+fn expanded(names: Str, written: Str) -> Outcome {
+  corridor = Corridor.new(names.words().map(name => Room { name, is_occupied: true }))
+  expansion = expand(corridor, written)
+  Outcome {
+    rooms: expansion.rooms.keys().sorted().map(id => corridor.rooms[id].name).join(" "),
+    flaws: expansion.flags.map(flag => flag.flaw),
+  }
+}
+
+const hotel = "301 218 214 212 202 201 3F 3B 3A 12 9"
+
+test "a range covers the real rooms between its ends" {
+  expect expanded(hotel, each("201-218", " 201 - 218 ", "201–218"))
+    == Outcome { rooms: "201 202 212 214 218" }
+  expect expanded(hotel, "3A-3F") == Outcome { rooms: "3A 3B 3F" }
+  expect expanded(hotel, "9-201") == Outcome { rooms: "9 12 201" }
+  expect expanded(hotel, "202-202") == Outcome { rooms: "202" }
+}
+
+test "a tag can list several ranges and rooms" {
+  expect expanded(hotel, "301; 3A-3B, 201,3B,") == Outcome { rooms: "3A 3B 201 301" }
+}
+
+test "a missing end is flagged, and the rooms between are still found" {
+  expect expanded(hotel, "213-219")
+    == Outcome { rooms: "214 218", flaws: [:missing_end("213"), :missing_end("219")] }
+  expect expanded(hotel, "3B-3G") == Outcome { rooms: "3B 3F", flaws: [:missing_end("3G")] }
+}
+
+test "a missing end that's unlike the nearest room looks like a slip" {
+  expect expanded(hotel, "214-2018").flaws == [:missing_end("2018"), :unlike_end("2018", "301")]
+  expect expanded(hotel, "21-218").flaws == [:missing_end("21"), :unlike_end("21", "201")]
+  expect expanded(hotel, "3A-F").flaws == [:missing_end("F"), :unlike_end("F", "301")]
+}
+
+test "a range that covers nothing is flagged" {
+  expect expanded(hotel, "218-201") == Outcome { rooms: "", flaws: [:backwards] }
+  expect expanded(hotel, "201-18").flaws == [:missing_end("18"), :backwards]
+  expect expanded(hotel, "401-409").flaws == [:missing_end("401"), :missing_end("409"), :no_rooms]
+  expect expanded(hotel, "201, 213")
+    == Outcome { rooms: "201", flaws: [:missing_end("213"), :no_rooms] }
+  expect expanded(hotel, "201-").flaws == [:missing_end("201-"), :no_rooms]
+  expect expanded(hotel, ", ;").flaws == [:no_rooms]
+  expect expanded("", "1").flaws == [:missing_end("1"), :no_rooms]
+}
+
+test "a room's name can have a dash" {
+  expect expanded("7 B-1 B-2 B-10", "B-2") == Outcome { rooms: "B-2" }
+  expect expanded("7 B-1 B-2 B-10", "B-2-B-10") == Outcome { rooms: "B-2 B-10" }
+  expect expanded("7 B-1 B-2 B-10", "7-B-1") == Outcome { rooms: "7 B-1" }
+  expect expanded("B-1 B-2", "B-1-B-3")
+    == Outcome { rooms: "B-1 B-2", flaws: [:missing_end("B-3")] }
+  expect expanded("1 2 1-2", "1-2") == Outcome { rooms: "", flaws: [:ambiguous] }
+}
