@@ -1,5 +1,6 @@
 // The hotel's real rooms, in corridor order, which is strverscmp's order of their names.
 import ./sheet
+import ./spelling
 import ./version_order { VersionOrder }
 
 // A room's position in corridor order.
@@ -7,7 +8,14 @@ pub type RoomId = Int
 
 pub data Room { name: Text, is_occupied: Bool }
 
-pub type Corridor { pub readonly rooms: List<Room>, ids: Map<Text, RoomId> }
+data Entry { name: Text, room: RoomId }
+
+pub type Corridor {
+  pub readonly rooms: List<Room>,
+  ids: Map<Text, RoomId>,
+  as_written: List<Entry>,  // Both lists are sorted by name.
+  unpadded: List<Entry>,
+}
 
 // These separate the ranges on a tag, so no room's name has one.
 pub const separators = ascii_set(",;")
@@ -15,9 +23,14 @@ pub const separators = ascii_set(",;")
 // The names have to be distinct.
 pub fn Corridor.new(listed: [Room]) -> Corridor {
   rooms = version_order.sorted_by_name(listed, room => room.name)
-  var ids = Map<Text, RoomId>()
-  for id, room in rooms { ids[room.name] = id }
-  Corridor { rooms, ids }
+  as_written = List.filled_by(rooms.size, room => Entry { name: rooms[room].name, room })
+  unpadded = as_written.map(entry => Entry { ..entry, name: spelling.unpadded(entry.name) })
+  Corridor {
+    rooms,
+    ids: Map.of(as_written, entry => (entry.name, entry.room)),
+    as_written,
+    unpadded: version_order.sorted_by_name(unpadded, entry => entry.name),
+  }
 }
 
 pub fn Corridor.read(csv: Str) -> Corridor {
@@ -39,7 +52,16 @@ pub fn Corridor.find(self, name: Str) -> RoomId? { @ids.get(name) }
 
 // Returns the rooms from `first` to `last`, neither of which has to exist.
 pub fn Corridor.between(self, first: Str, last: Str) -> List<RoomId> {
-  start = @rooms.partition_point(room => VersionOrder.compare(room.name, first) < 0)
-  size = @rooms[start..].partition_point(room => VersionOrder.compare(room.name, last) <= 0)
-  List.filled_by(size, offset => start + offset)
+  search(@as_written, first, last)
+}
+
+// Returns the rooms that would be from `first` to `last` if nobody wrote leading zeros.
+pub fn Corridor.between_unpadded(self, first: Str, last: Str) -> List<RoomId> {
+  search(@unpadded, spelling.unpadded(first), spelling.unpadded(last))
+}
+
+fn search(entries: [Entry], first: Str, last: Str) -> List<RoomId> {
+  rest = entries[entries.partition_point(entry => VersionOrder.compare(entry.name, first) < 0)..]
+  size = rest.partition_point(entry => VersionOrder.compare(entry.name, last) <= 0)
+  rest[..size].map(entry => entry.room)
 }

@@ -7,17 +7,21 @@ import ./version_order { VersionOrder }
 pub type Flaw =
   | missing_end(Text)
   | unlike_end(end: Text, nearest: Text)  // A missing end looks like a slip, as in 201-2018.
+  | uneven_padding(Text, Text)
+  | misplaced(room: Text)  // Zero padding decides whether this room is in the range.
   | backwards
   | no_rooms
   | ambiguous  // The rooms' own names have dashes, and the range can be read in several ways.
 
 // After the other flaws, a range still has one plain meaning.
 pub table leaves_doubt(flaw: Flaw) -> Bool {
-  :missing_end(_)   => false
-  :unlike_end(_, _) => true
-  :backwards        => true
-  :no_rooms         => true
-  :ambiguous        => true
+  :missing_end(_)       => false
+  :unlike_end(_, _)     => true
+  :uneven_padding(_, _) => false
+  :misplaced(_)         => true
+  :backwards            => true
+  :no_rooms             => true
+  :ambiguous            => true
 }
 
 pub data Flag { range: Text, flaw: Flaw }
@@ -69,7 +73,7 @@ fn expand_range(corridor: Corridor, range: Str) -> (List<RoomId>, List<Flaw>) {
 
   ends = candidates.max_by(each => each.real_count(corridor)) else panic("a range has a reading")
   covered = corridor.between(ends.first, ends.last)
-  (covered, end_flaws(corridor, ends, covered))
+  (covered, end_flaws(corridor, ends, covered) + padding_flaws(corridor, ends, covered))
 }
 
 fn end_flaws(corridor: Corridor, ends: Ends, covered: [RoomId]) -> List<Flaw> {
@@ -89,4 +93,35 @@ fn end_flaws(corridor: Corridor, ends: Ends, covered: [RoomId]) -> List<Flaw> {
   }
 
   flaws
+}
+
+fn padding_flaws(corridor: Corridor, ends: Ends, covered: [RoomId]) -> List<Flaw> {
+  var flaws = List<Flaw>()
+  if spelling.paddings_clash(ends.first, ends.last) {
+    flaws.push(:uneven_padding(ends.first, ends.last))
+  }
+
+  for end in ends.names() {
+    if corridor.find(end) is none and corridor.between_unpadded(end, end).min() is some(twin) {
+      flaws.push(:uneven_padding(end, corridor.rooms[twin].name))
+    }
+  }
+
+  if first_misplaced(corridor, ends, covered) is some(room) {
+    flaws.push(:misplaced(corridor.rooms[room].name))
+  }
+
+  flaws
+}
+
+// strverscmp puts 03 before 1, so 1-12 leaves out a room that its writer surely meant. A room only
+// counts if it's padded or is named like an end, since nobody means 3A by 001-018.
+fn first_misplaced(corridor: Corridor, ends: Ends, covered: [RoomId]) -> RoomId? {
+  written = Set.of(covered)
+  meant = Set.of(corridor.between_unpadded(ends.first, ends.last))
+  disputed = written.difference(meant).union(meant.difference(written)).keys().sorted()
+  disputed.first_where(room => {
+    name = corridor.rooms[room].name
+    spelling.unpadded(name) != name or ends.names().any(end => spelling.are_alike(end, name))
+  })
 }

@@ -57,3 +57,25 @@ test "a room's name can have a dash" {
     == Outcome { rooms: "B-1 B-2", flaws: [:missing_end("B-3")] }
   expect expanded("1 2 1-2", "1-2") == Outcome { rooms: "", flaws: [:ambiguous] }
 }
+
+test "padding that's consistent isn't flagged" {
+  expect expanded("08 09 10 120", "09-120") == Outcome { rooms: "09 10 120" }
+  expect expanded("001 018 3A 101", "001-018") == Outcome { rooms: "001 018" }
+  expect expanded("0 1 10", "0-10") == Outcome { rooms: "0 1 10" }
+}
+
+test "uneven padding is flagged even where it changes nothing" {
+  expect expanded("01 02 3", "01-3")
+    == Outcome { rooms: "01 02 3", flaws: [:uneven_padding("01", "3")] }
+  expect expanded("1 2 12", "01-12")
+    == Outcome { rooms: "1 2 12", flaws: [:missing_end("01"), :uneven_padding("01", "1")] }
+}
+
+test "a room that padding leaves out of a range, or brings into it, is named" {
+  expect expanded("1 2 03 4", "1-4") == Outcome { rooms: "1 2 4", flaws: [:misplaced("03")] }
+  expect expanded("1 05 12", "05-12") == Outcome { rooms: "05 1 12", flaws: [:misplaced("1")] }
+  expect expanded("1 03B 4", "1-4").flaws == [:misplaced("03B")]
+  expect expanded("3A 03B 3C", "3A-3C").flaws == [:misplaced("03B")]
+  expect expanded("01 02 10 12", "1-12").flaws.has(:misplaced("01"))
+  expect expanded("03", "3").flaws.has(:uneven_padding("3", "03"))
+}

@@ -1,0 +1,15 @@
+expect ["007", "000", "0", "100", "B-01-020é", ""].map(name => unpadded(name))
+  == ["7", "0", "0", "100", "B-1-20é", ""]
+
+expect form("West 012-b") == "AAAA 00-A"
+expect are_alike("9", "012") and are_alike("3A", "12c") and not are_alike("9", "3A")
+
+test "paddings clash when no one width explains both" {
+  for (a, b) in [("01", "9"), ("001", "12"), ("01", "002"), ("2-01", "2-9"), ("é01é", "é2é")] {
+    expect paddings_clash(a, b) and paddings_clash(b, a)
+  }
+
+  for (a, b) in [("01", "12"), ("01", "120"), ("9", "10"), ("0", "10"), ("001", "3A")] {
+    expect not paddings_clash(a, b) and not paddings_clash(b, a)
+  }
+}
