@@ -1,0 +1,35 @@
+import ./corridor { Room }
+import ./sheet { BadLine }
+
+// The hotel has rooms 1 to 9.
+fn plumbing(rows: [Str]) -> Plumbing {
+  corridor = Corridor.new(List.filled_by(9, at => Room { name: "{at + 1}", is_occupied: true }))
+  Plumbing.read("valve,rooms,stuck\n" + rows.join("\n"), corridor)
+}
+
+fn Plumbing.trusted_names(self) -> List<Text> {
+  List.filled_by(@valves.size, id => id).filter(id => @is_trusted(id)).map(id => @valves[id].name)
+}
+
+test "nested, equal and separate ranges are trusted" {
+  expect plumbing(["a,1-9,no", "b,1-4,yes", "c,1-4,no", "d,5-9,no"]).trusted_names()
+    == ["a", "b", "c", "d"]
+  expect plumbing(["odd,1;3;5,no", "even,2;4,no"]).trusted_names() == ["odd", "even"]
+}
+
+test "both sides of an overlap are distrusted, even if one is stuck" {
+  found = plumbing(["main,1-9,no", "a,1-5,no", "b,5-8,yes", "inner,2-3,no", "riser,1;8,no"])
+  expect found.overlaps == [[], [2, 4], [1, 4], [], [1, 2]]
+  expect found.trusted_names() == ["main", "inner"]
+}
+
+test "a flagged tag is distrusted only if its rooms are in doubt" {
+  expect plumbing(["a,0-4,no", "b,9-5,no", "c,5-99,no", "d,1;12,no"]).trusted_names() == ["a"]
+}
+
+test "a valve that's listed twice is refused" {
+  expect plumbing(["a,1,no", "a,2,no"]) fails BadLine {
+    line: 3,
+    problem: "valve a is listed twice",
+  }
+}
