@@ -137,3 +137,95 @@ pub fn Plumbing.is_trusted(self, id: ValveId) -> Bool {
 
   @overlaps[id].is_empty() and not @valves[id].flags.any(flag => ranges.leaves_doubt(flag.flaw))
 }
+
+pub spec fn isolates(valve: Valve, rooms: Set<RoomId>, valves: [Valve]) -> Bool {
+  not valve.is_stuck and trusted(valve, valves) and covers(valve.rooms, rooms)
+}
+
+// Returns the valve to close for a repair in these rooms.
+pub fn Plumbing.valve_for(self, rooms: Set<RoomId>) -> ValveId? {
+  require not rooms.is_empty()
+  claim (result is none) == every valve in @valves { not isolates(valve, rooms, @valves) }
+  claim if result is some(id) {
+    0 <= id < @valves.size and isolates(@valves[id], rooms, @valves)
+  }
+
+  claim if result is some(id) {
+    every other in @valves {
+      if isolates(other, rooms, @valves) { @valves[id].rooms.size <= other.rooms.size }
+    }
+  }
+
+  @smallest(@trusted_around(rooms).filter(id => not @valves[id].is_stuck))
+}
+
+// Nobody loses water whom another valve would have spared.
+pub proof fn spares_all_it_can(plumbing: Plumbing, rooms: Set<RoomId>, other: ValveId) {
+  require not rooms.is_empty(), 0 <= other < plumbing.valves.size
+  require isolates(plumbing.valves[other], rooms, plumbing.valves)
+  claim plumbing.valve_for(rooms) is some(id)
+    and covers(plumbing.valves[other].rooms, plumbing.valves[id].rooms)
+
+  if plumbing.valve_for(rooms) is some(id) {
+    prove rooms.has(rooms.key_at(0))
+    smaller_is_inside(plumbing.valves[id], plumbing.valves[other], rooms.key_at(0))
+  }
+}
+
+proof fn smaller_is_inside(small: Valve, large: Valve, shared: RoomId) {
+  require small.rooms.has(shared), large.rooms.has(shared), small.rooms.size <= large.rooms.size
+  require not overlap_without_nesting(small, large)
+  claim covers(large.rooms, small.rooms)
+
+  if covers(small.rooms, large.rooms) {
+    pigeonhole(large.rooms.keys(), room => room, small.rooms.keys())
+  }
+}
+
+spec fn is_upstream(outer: Valve, inner: Valve, valves: [Valve]) -> Bool {
+  trusted(outer, valves)
+    and covers(outer.rooms, inner.rooms)
+    and outer.rooms.size > inner.rooms.size
+}
+
+// Returns the next valve upstream of a trusted one. Of two valves with the same rooms, neither is
+// said to feed the other, since their tags can't show which comes first.
+pub fn Plumbing.feeder(self, id: ValveId) -> ValveId? {
+  require 0 <= id < @valves.size
+  claim (result is none) == every other in @valves { not is_upstream(other, @valves[id], @valves) }
+  claim if result is some(found) {
+    0 <= found < @valves.size
+      and is_upstream(@valves[found], @valves[id], @valves)
+      and every other in @valves {
+        if is_upstream(other, @valves[id], @valves) {
+          @valves[found].rooms.size <= other.rooms.size
+        }
+      }
+  }
+
+  rooms = @valves[id].rooms
+  @smallest(@trusted_around(rooms).filter(other => @valves[other].rooms.size > rooms.size))
+}
+
+fn Plumbing.trusted_around(self, rooms: Set<RoomId>) -> List<ValveId> {
+  require not rooms.is_empty()
+  claim every id: ValveId {
+    result.has(id)
+      == (0 <= id < @valves.size
+        and trusted(@valves[id], @valves)
+        and covers(@valves[id].rooms, rooms))
+  }
+
+  prove rooms.has(rooms.key_at(0))
+  prove every id in 0..@valves.size {
+    if covers(@valves[id].rooms, rooms) { is_indexed(@by_room, rooms.key_at(0), id) }
+  }
+
+  nearby = @by_room.get(rooms.key_at(0)) else return []
+  nearby.keys().filter(id => @is_trusted(id) and @valves[id].rooms.has_all(rooms))
+}
+
+// A tie is always settled the same way, so that repairs that need the same shutoff share a valve.
+fn Plumbing.smallest(self, ids: [ValveId]) -> ValveId? {
+  ids.min_by(id => (@valves[id].rooms.size, @valves[id].flags.size, id))
+}

@@ -33,3 +33,37 @@ test "a valve that's listed twice is refused" {
     problem: "valve a is listed twice",
   }
 }
+
+fn Plumbing.name(self, id: ValveId?) -> Text {
+  if id is some(found) { @valves[found].name } else { "-" }
+}
+
+fn Plumbing.choice(self, rooms: [Int]) -> Text {
+  @name(@valve_for(Set.of(rooms.map(room => room - 1))))
+}
+
+test "a repair gets the smallest valve that covers all of it" {
+  found = plumbing(["main,1-8,no", "bath,2,no", "wing,1-4,no"])
+  expect found.choice([2]) == "bath" and found.choice([2, 3]) == "wing"
+  expect found.choice([4, 5]) == "main"
+  expect found.choice([9]) == "-" and found.choice([8, 9]) == "-"
+}
+
+test "stuck and untrusted valves are skipped" {
+  found =
+    plumbing(["main,1-9,no", "wing,1-3,yes", "bath,2,yes", "a,4-6,no", "b,6-8,no", "c,9;99,no"])
+  expect found.choice([each(1..=9)]) == "main"
+  expect plumbing(["main,1-9,yes"]).choice([1]) == "-"
+}
+
+test "of equal valves, one with a clean tag is preferred, and then the first listed" {
+  expect plumbing(["a,0-4,no", "b,1-4,no", "c,1-4,no"]).choice([2]) == "b"
+}
+
+test "a valve is fed by the smallest trusted one around it, even if that's stuck" {
+  found = plumbing([
+    "bath,2,no", "wing,1-4,yes", "main,1-9,no", "twin,1-4,no", "a,5-7,no", "b,7-9,no", "tap,5,no",
+  ])
+  expect [0, 1, 2, 3, 6].map(id => found.name(found.feeder(id)))
+    == ["wing", "main", "-", "main", "main"]
+}
