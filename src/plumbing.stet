@@ -229,3 +229,7 @@ fn Plumbing.trusted_around(self, rooms: Set<RoomId>) -> List<ValveId> {
 fn Plumbing.smallest(self, ids: [ValveId]) -> ValveId? {
   ids.min_by(id => (@valves[id].rooms.size, @valves[id].flags.size, id))
 }
+
+pub fn Plumbing.has_problems(self) -> Bool {
+  @valves.any(valve => not valve.flags.is_empty()) or @overlaps.any(ids => not ids.is_empty())
+}
