@@ -135,7 +135,7 @@ pub fn Plumbing.is_trusted(self, id: ValveId) -> Bool {
   require 0 <= id < @valves.size
   claim result == trusted(@valves[id], @valves)
 
-  @overlaps[id].is_empty() and not @valves[id].flags.any(flag => ranges.leaves_doubt(flag.flaw))
+  @overlaps[id].is_empty() and ranges.is_plain(@valves[id].flags)
 }
 
 pub spec fn isolates(valve: Valve, rooms: Set<RoomId>, valves: [Valve]) -> Bool {

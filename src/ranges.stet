@@ -26,6 +26,8 @@ pub table leaves_doubt(flaw: Flaw) -> Bool {
 
 pub data Flag { range: Text, flaw: Flaw }
 
+pub fn is_plain(flags: [Flag]) -> Bool { not flags.any(flag => leaves_doubt(flag.flaw)) }
+
 pub data Expansion { rooms: Set<RoomId>, flags: List<Flag> }
 
 pub fn expand(corridor: Corridor, written: Str) -> Expansion {

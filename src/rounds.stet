@@ -1,0 +1,101 @@
+// Groups the repairs into rounds of work, with one valve closed for each.
+import ./corridor { Corridor, RoomId }
+import ./plumbing { Plumbing, ValveId, isolates }
+import ./ranges { Flag }
+import ./sheet
+
+// A repair's position in its file.
+pub type RepairId = Int
+
+pub data Repair { name: Text, rooms: Set<RoomId>, flags: List<Flag> }
+
+pub data Round { valve: ValveId, repairs: List<RepairId> }
+
+pub data Schedule { rounds: List<Round>, unplanned: List<RepairId> }
+
+pub fn read_repairs(csv: Str, corridor: Corridor) -> List<Repair> {
+  sheet.rows(csv, ["repair", "rooms"]).map(row => {
+    name = row.text("repair")
+    place = ranges.expand(corridor, row.text("rooms"))
+    Repair { name, rooms: place.rooms, flags: place.flags }
+  })
+}
+
+// Whether we know which rooms have to be dry.
+pub fn Repair.is_located(self) -> Bool { not @rooms.is_empty() and ranges.is_plain(@flags) }
+
+fn Repair.valve(self, plumbing: Plumbing) -> ValveId? {
+  claim (result is not none)
+    == (@is_located() and any valve in plumbing.valves { isolates(valve, @rooms, plumbing.valves) })
+  claim if result is not none { result == plumbing.valve_for(@rooms) }
+
+  if @is_located() { plumbing.valve_for(@rooms) } else { none }
+}
+
+// Rounds go by the first room that loses water, and then the smaller goes first.
+fn corridor_position(plumbing: Plumbing, valve: ValveId) -> (Int, Int) {
+  rooms = plumbing.valves[valve].rooms
+  (rooms.keys().min() else panic("a chosen valve covers its repair's rooms"), rooms.size)
+}
+
+pub fn schedule(plumbing: Plumbing, repairs: [Repair]) -> Schedule {
+  // A round has exactly the repairs that need its valve, and no valve is closed for nothing.
+  claim every round in result.rounds {
+    0 <= round.valve < plumbing.valves.size
+      and not round.repairs.is_empty()
+      and every id: RepairId {
+        round.repairs.has(id)
+          == (0 <= id < repairs.size and repairs[id].valve(plumbing) == round.valve)
+      }
+  }
+
+  claim result.rounds.all_distinct(round => round.valve)
+
+  // The plumber never opens a live pipe.
+  claim every round in result.rounds {
+    every id in round.repairs {
+      isolates(plumbing.valves[round.valve], repairs[id].rooms, plumbing.valves)
+    }
+  }
+
+  // No repair is forgotten.
+  claim every id, repair in repairs {
+    result.unplanned.has(id) == (repair.valve(plumbing) is none)
+      and (result.unplanned.has(id) or any round in result.rounds { round.repairs.has(id) })
+  }
+
+  choices = repairs.map(repair => repair.valve(plumbing))
+  rounds = group(choices).sorted_by(round => corridor_position(plumbing, round.valve))
+  unplanned = List.filled_by(repairs.size, id => id).filter(id => choices[id] is none)
+  Schedule { rounds, unplanned }
+}
+
+fn group(choices: [ValveId?]) -> List<Round> {
+  claim result.all_distinct(round => round.valve)
+  claim every round in result {
+    choices.has(round.valve) and not round.repairs.is_empty() and every id: RepairId {
+      round.repairs.has(id) == (0 <= id < choices.size and choices[id] == round.valve)
+    }
+  }
+
+  claim every id, choice in choices {
+    choice is none or any round in result { round.repairs.has(id) }
+  }
+
+  var by_valve = Map<ValveId, List<RepairId>>()
+  for at, choice in choices {
+    invariant every id in 0..at {
+      if choices[id] is some(valve) { by_valve.has(valve) }
+    }
+
+    invariant every valve, ids in by_valve {
+      choices.has(valve)
+        and not ids.is_empty()
+        and every id: RepairId { ids.has(id) == (0 <= id < at and choices[id] == valve) }
+    }
+
+    if choice is some(valve) { by_valve.get_or_insert(valve, []).push(at) }
+  }
+
+  by_valve.map((valve, repairs) => Round { valve, repairs })
+}
