@@ -36,11 +36,11 @@ spec fn lists_overlaps(listed: [ValveId], valve: Valve, valves: [Valve]) -> Bool
   }
 }
 
-spec fn is_indexed(by_room: Map<RoomId, Set<ValveId>>, room: RoomId, id: ValveId) -> Bool {
+pub spec fn is_indexed(by_room: Map<RoomId, Set<ValveId>>, room: RoomId, id: ValveId) -> Bool {
   by_room.get(room) is some(ids) and ids.has(id)
 }
 
-spec fn is_index_of(by_room: Map<RoomId, Set<ValveId>>, valves: [Valve]) -> Bool {
+pub spec fn is_index_of(by_room: Map<RoomId, Set<ValveId>>, valves: [Valve]) -> Bool {
   every room: RoomId {
     every id: ValveId {
       is_indexed(by_room, room, id) == (0 <= id < valves.size and valves[id].rooms.has(room))
@@ -73,7 +73,7 @@ pub fn Plumbing.new(valves: [Valve]) -> Plumbing {
   Plumbing { valves, overlaps, by_room }
 }
 
-fn index_by_room(valves: [Valve]) -> Map<RoomId, Set<ValveId>> {
+pub fn index_by_room(valves: [Valve]) -> Map<RoomId, Set<ValveId>> {
   claim is_index_of(result, valves)
 
   var by_room = Map<RoomId, Set<ValveId>>()

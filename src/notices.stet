@@ -1,0 +1,67 @@
+// Decides which guests are told that their water will be off.
+import ./corridor { Room, RoomId }
+import ./plumbing { Plumbing, index_by_room, is_indexed }
+import ./rounds { Round }
+
+// `rounds` has the positions of the rounds that leave the room dry.
+pub data Notice { room: RoomId, rounds: List<Int> }
+
+spec fn is_dry(room: RoomId, round: Round, plumbing: Plumbing) -> Bool {
+  0 <= round.valve < plumbing.valves.size and plumbing.valves[round.valve].rooms.has(room)
+}
+
+spec fn is_owed_notice(id: RoomId, rooms: [Room], work: [Round], plumbing: Plumbing) -> Bool {
+  0 <= id < rooms.size
+    and rooms[id].is_occupied
+    and any round in work { is_dry(id, round, plumbing) }
+}
+
+pub fn for_rounds(rooms: [Room], plumbing: Plumbing, work: [Round]) -> List<Notice> {
+  // Exactly the occupied rooms that lose water get a notice.
+  claim every id: RoomId {
+    (any notice in result { notice.room == id }) == is_owed_notice(id, rooms, work, plumbing)
+  }
+
+  // They're in corridor order, and no room gets two.
+  claim every at in 1..result.size { result[at - 1].room < result[at].room }
+
+  // No guest is surprised by a round, or warned of one that leaves the water on.
+  claim every notice in result { lists_dry_rounds(notice, work, plumbing) }
+
+  dry_rounds = index_by_room(work.map(round => plumbing.valves[round.valve]))
+  var notices = List<Notice>()
+  for id, room in rooms {
+    invariant every other: RoomId {
+      (any notice in notices { notice.room == other })
+        == (0 <= other < id and is_owed_notice(other, rooms, work, plumbing))
+    }
+
+    invariant every notice in notices { lists_dry_rounds(notice, work, plumbing) }
+
+    notice = Notice { room: id, rounds: listed_at(dry_rounds, id) }
+    prove lists_dry_rounds(notice, work, plumbing)
+    prove if not notice.rounds.is_empty() { notice.rounds.has(notice.rounds[0]) }
+    prove every at, round in work {
+      if is_dry(id, round, plumbing) { notice.rounds.has(at) }
+    }
+
+    prove is_owed_notice(id, rooms, work, plumbing)
+      == (room.is_occupied and not notice.rounds.is_empty())
+    if room.is_occupied and not notice.rounds.is_empty() { notices.push(notice) }
+  }
+
+  notices
+}
+
+fn listed_at(index: Map<RoomId, Set<Int>>, room: RoomId) -> List<Int> {
+  claim every at: Int { result.has(at) == is_indexed(index, room, at) }
+
+  found = index.get(room) else return []
+  found.keys().sorted()
+}
+
+spec fn lists_dry_rounds(notice: Notice, work: [Round], plumbing: Plumbing) -> Bool {
+  every at: Int {
+    notice.rounds.has(at) == (0 <= at < work.size and is_dry(notice.room, work[at], plumbing))
+  }
+}

@@ -1,0 +1,28 @@
+import ./plumbing { Valve }
+
+// Rooms 0 to 4 are occupied, apart from room 1.
+fn notices_when_closed(valves: [Int]) -> List<Notice> {
+  rooms = List.filled_by(5, id => Room { name: "{id}", is_occupied: id != 1 })
+  tags: List<List<Int>> = [[3, 2, 1, 0], [2], [1]]
+  plumbing = Plumbing.new(tags.map(tag => Valve {
+    name: "v",
+    rooms: Set.of(tag),
+    is_stuck: false,
+    flags: [],
+  }))
+
+  for_rounds(rooms, plumbing, valves.map(valve => Round { valve, repairs: [0] }))
+}
+
+test "a room that loses water twice gets one notice, which names both rounds" {
+  expect notices_when_closed([0, 1]) == [
+    Notice { room: 0, rounds: [0] },
+    Notice { room: 2, rounds: [0, 1] },
+    Notice { room: 3, rounds: [0] },
+  ]
+}
+
+test "a vacant room, or one that keeps its water, gets no notice" {
+  expect notices_when_closed([2, 1]) == [Notice { room: 2, rounds: [1] }]
+  expect notices_when_closed([2]).is_empty() and notices_when_closed([]).is_empty()
+}
