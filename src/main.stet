@@ -1,4 +1,5 @@
 // shutoff map ROOMS VALVES
+// shutoff plan ROOMS VALVES REPAIRS
 //
 // Reads the hotel's files, and prints a report. README.md describes the files and the exit codes.
 import cli
@@ -7,11 +8,13 @@ import system
 import ./corridor { Corridor }
 import ./plumbing { Plumbing }
 import ./report
+import ./rounds
 import ./sheet
 
 // Works out which water valves to close, and which guests to tell.
 type Command =
   | map(rooms: cli.File, valves: cli.File)  // show which valves feed which, and check their tags
+  | plan(rooms: cli.File, valves: cli.File, repairs: cli.File)  // print work rounds and notices
 
 Command is cli.Cli
 
@@ -41,6 +44,13 @@ fn run(command: Command) -> Bool {
       (corridor, plumbing) = load_hotel(rooms, valves)
       print(report.map(corridor, plumbing))
       not plumbing.has_problems()
+    }
+    :plan(rooms, valves, repairs_file) => {
+      (corridor, plumbing) = load_hotel(rooms, valves)
+      repairs = load(repairs_file, text => rounds.read_repairs(text, corridor))
+      schedule = rounds.schedule(plumbing, repairs)
+      print(report.plan(corridor, plumbing, repairs, schedule))
+      schedule.unplanned.is_empty()
     }
   }
 }

@@ -3,9 +3,10 @@ import server/scenarios { CommandResult, run_command, start_command, write_file 
 
 const sample_rooms: [u8] = embed "../sample/rooms.csv"
 const sample_valves: [u8] = embed "../sample/valves.csv"
+const sample_repairs: [u8] = embed "../sample/repairs.csv"
 
 fn with_sample(scene: fn()) {
-  files = [("rooms", sample_rooms), ("valves", sample_valves)]
+  files = [("rooms", sample_rooms), ("valves", sample_valves), ("repairs", sample_repairs)]
   scenarios.run(main, autostart: false, files: files, scene)
 }
 
@@ -54,6 +55,70 @@ test "a map with no problems exits with 0, and shows a room that's unlike its ne
   })
 }
 
+test "the sample's plan" with scenarios {
+  with_sample(() => {
+    expected = """
+      Work rounds
+        Round 1: close Annex
+          Water off: 3A to 3F (4 rooms)
+          Repair in 3C: Dripping tap
+        Round 2: close Floor 1
+          Water off: 101 to 104 (4 rooms)
+          Repair in 103: Kitchen sink
+        Round 3: close Floor 2
+          Water off: 201 to 218 (6 rooms)
+          Repair in 202: Shower mixer
+          Repair in 203, 209: Leak in the party wall
+        Round 4: close 2 West
+          Water off: 209 to 218 (3 rooms)
+          Check the tag: "209-219" names 219, which isn't a room
+          Repair in 210: Running toilet
+
+      Notices
+        Room 3A: Your water will be off for repairs during round 1.
+        Room 3C: Your water will be off for repairs during round 1.
+        Room 3F: Your water will be off for repairs during round 1.
+        Room 101: Your water will be off for repairs during round 2.
+        Room 103: Your water will be off for repairs during round 2.
+        Room 104: Your water will be off for repairs during round 2.
+        Room 201: Your water will be off for repairs during round 3.
+        Room 202: Your water will be off for repairs during round 3.
+        Room 209: Your water will be off for repairs during rounds 3 and 4.
+        Room 218: Your water will be off for repairs during rounds 3 and 4.
+
+      {sample_problems}
+
+      """
+    expect run_command("plan rooms valves repairs") == CommandResult { stdout: expected }
+  })
+}
+
+test "a repair that can't be planned is listed with the reason, and the rest go ahead"
+    with scenarios {
+  with_sample(() => {
+    write_file("valves", "valve,rooms,stuck\nMain,3A-218,yes\nBath,101,no\n")
+    write_file("repairs", "repair,rooms\nTap,202\nSink,100-101\nPipe,104-101\n")
+    expected = """
+      Work rounds
+        Round 1: close Bath
+          Water off: 101 (1 room)
+          Repair in 101: Sink
+            Check the rooms: "100-101" names 100, which isn't a room
+
+      Not planned
+        Tap: no working, trusted valve shuts off 202
+        Pipe: its rooms are in doubt
+          "104-101" runs backwards
+
+      Notices
+        Room 101: Your water will be off for repairs during round 1.
+
+      """
+    expect run_command("plan rooms valves repairs")
+      == CommandResult { exit_code: 1, stdout: expected }
+  })
+}
+
 fn refusal(message: Str) -> CommandResult {
   CommandResult { exit_code: 2, stderr: "shutoff: {message}\n" }
 }
@@ -65,6 +130,10 @@ test "bad input is refused before anything is printed" with scenarios {
       == refusal("valves: line 1: there's no column named room")
     write_file("valves", "valve,rooms,stuck\na,101,no\nb,102,\n")
     expect run_command("map rooms valves") == refusal("valves: line 3: the stuck cell is blank")
+    write_file("valves", sample_valves)
+    write_file("repairs", "repair,rooms\nTap,\n")
+    expect run_command("plan rooms valves repairs")
+      == refusal("repairs: line 2: the rooms cell is blank")
     expect run_command("map rooms").exit_code == 2
   })
 }

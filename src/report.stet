@@ -1,8 +1,10 @@
-// Words the output. Everything is listed in corridor order, apart from the problems, which follow
-// their files.
+// Words the output. Valves, rounds and notices are in corridor order, and repairs and problems are
+// in the order of their files.
 import ./corridor { Corridor, RoomId }
+import ./notices { Notice }
 import ./plumbing { Plumbing, ValveId }
 import ./ranges { Flag }
+import ./rounds { Repair, Round, Schedule }
 import ./spelling
 
 pub fn map(corridor: Corridor, plumbing: Plumbing) -> Text {
@@ -16,6 +18,62 @@ pub fn map(corridor: Corridor, plumbing: Plumbing) -> Text {
     ("Not trusted", untrusted.map(id => valve_line(corridor, plumbing, id))),
     ("Tag problems", tag_problems(corridor, plumbing)),
   ])
+}
+
+pub fn plan(corridor: Corridor, plumbing: Plumbing, repairs: [Repair], schedule: Schedule) -> Text {
+  var work = List<Text>()
+  for at, round in schedule.rounds {
+    work.push("Round {at + 1}: close {plumbing.valves[round.valve].name}")
+    for line in round_details(corridor, plumbing, repairs, round) { work.push("  {line}") }
+  }
+
+  owed = notices.for_rounds(corridor.rooms, plumbing, schedule.rounds)
+  sections([
+    ("Work rounds", work),
+    ("Not planned", schedule.unplanned.flat_map(id => unplanned_lines(corridor, repairs[id]))),
+    ("Notices", owed.map(notice => notice_line(corridor, notice))),
+    ("Tag problems", tag_problems(corridor, plumbing)),
+  ])
+}
+
+fn round_details(
+  corridor: Corridor,
+  plumbing: Plumbing,
+  repairs: [Repair],
+  round: Round,
+) -> List<Text> {
+  valve = plumbing.valves[round.valve]
+  var lines: List<Text> = ["Water off: {counted_rooms(corridor, valve.rooms)}"]
+  for flag in valve.flags { lines.push("Check the tag: {flag_text(flag)}") }
+  for id in round.repairs {
+    repair = repairs[id]
+    lines.push("Repair in {room_list(corridor, repair.rooms)}: {repair.name}")
+    for flag in repair.flags { lines.push("  Check the rooms: {flag_text(flag)}") }
+  }
+
+  lines
+}
+
+fn unplanned_lines(corridor: Corridor, repair: Repair) -> List<Text> {
+  reason = if repair.is_located() {
+    "no working, trusted valve shuts off {room_list(corridor, repair.rooms)}"
+  } else {
+    "its rooms are in doubt"
+  }
+
+  ["{repair.name}: {reason}"] + repair.flags.map(flag => "  {flag_text(flag)}")
+}
+
+fn notice_line(corridor: Corridor, notice: Notice) -> Text {
+  numbers = notice.rounds.map(at => "{at + 1}")
+  last = numbers.size - 1
+  during = if last == 0 {
+    "round {numbers[0]}"
+  } else {
+    "rounds {numbers[..last].join(", ")} and {numbers[last]}"
+  }
+
+  "Room {corridor.rooms[notice.room].name}: Your water will be off for repairs during {during}."
 }
 
 // Leaves out empty sections, apart from the first.

@@ -24,6 +24,19 @@ Plumbing map
     wing: 9 to 11 (3 rooms)
 END
 
+printf 'repair,rooms\nTap,11\n' > repairs
+expect_exit 0 plan rooms valves repairs
+diff - out <<'END'
+Work rounds
+  Round 1: close wing
+    Water off: 9 to 11 (3 rooms)
+    Repair in 11: Tap
+
+Notices
+  Room 9: Your water will be off for repairs during round 1.
+  Room 10: Your water will be off for repairs during round 1.
+END
+
 expect_exit 2 map rooms missing
 grep -q 'no such file or folder' err
 
