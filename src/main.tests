@@ -1,5 +1,6 @@
 // These tests run the real main, and the real C code, on a simulated machine.
 import server/scenarios { CommandResult, run_command, start_command, write_file }
+import ./model
 
 const sample_rooms: [u8] = embed "../sample/rooms.csv"
 const sample_valves: [u8] = embed "../sample/valves.csv"
@@ -144,4 +145,10 @@ test "a reader that goes away ends the tool with 141" with scenarios {
     process.close_output()
     expect process.wait_for_exit(1m) == 141
   })
+}
+
+test "a plan matches the model's" (hotel: model.Hotel) with scenarios { model.check(main, hotel) }
+
+test "a plan matches the model's when few tags cross" (hotel: model.Hotel) with scenarios {
+  model.check(main, hotel.mostly_sound())
 }

@@ -79,3 +79,38 @@ test "a room that padding leaves out of a range, or brings into it, is named" {
   expect expanded("01 02 10 12", "1-12").flaws.has(:misplaced("01"))
   expect expanded("03", "3").flaws.has(:uneven_padding("3", "03"))
 }
+
+type Number = Int where 0 <= it <= 12
+type Width = Int where 1 <= it <= 3
+data Padded { number: Number, width: Width }
+
+fn Padded.name(self) -> Text { @number.zero_pad(@width) }
+
+test "however it's padded, a range that isn't in doubt covers the numbers between its ends" (
+  rooms: List<Padded>,
+  first: Padded,
+  last: Padded,
+) {
+  names = Set.of(rooms.map(room => room.name())).keys().join(" ")
+  outcome = expanded(names, "{first.name()}-{last.name()}")
+  if outcome.flaws.any(flaw => leaves_doubt(flaw)) { return }
+  for room in rooms {
+    expect outcome.rooms.words().has(room.name()) == (first.number <= room.number <= last.number)
+  }
+}
+
+table Fragment | text: Str {
+  zero         | "0"
+  one          | "1"
+  letter       | "A"
+  accent       | "é"
+  dash         | "-"
+  long_dash    | "–"
+  comma        | ","
+  space        | " "
+}
+
+test "any scribble covers a room or is in doubt" (fragments: List<Fragment>) {
+  outcome = expanded("0 01 1 10 1A A-1 é1", fragments.map(fragment => fragment.text).join(""))
+  expect outcome.rooms != "" or outcome.flaws.any(flaw => leaves_doubt(flaw))
+}
