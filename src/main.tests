@@ -18,7 +18,6 @@ const sample_problems = """
     Annex bath: "03C" names 03C, which isn't a room
     Annex bath: "03C" covers no rooms
     Annex bath: "03C" has inconsistent zero padding: 03C and 3C
-    Annex bath: "03C" has inconsistent zero padding, which decides whether it covers 3C
   """
 
 test "the sample's map" with scenarios {

@@ -109,7 +109,9 @@ fn padding_flaws(corridor: Corridor, ends: Ends, covered: [RoomId]) -> List<Flaw
     }
   }
 
-  if first_misplaced(corridor, ends, covered) is some(room) {
+  // If a single room is missing, its twin has been named above.
+  is_missing_room = ends.first == ends.last and covered.is_empty()
+  if not is_missing_room and first_misplaced(corridor, ends, covered) is some(room) {
     flaws.push(:misplaced(corridor.rooms[room].name))
   }
 

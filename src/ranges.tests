@@ -77,7 +77,8 @@ test "a room that padding leaves out of a range, or brings into it, is named" {
   expect expanded("1 03B 4", "1-4").flaws == [:misplaced("03B")]
   expect expanded("3A 03B 3C", "3A-3C").flaws == [:misplaced("03B")]
   expect expanded("01 02 10 12", "1-12").flaws.has(:misplaced("01"))
-  expect expanded("03", "3").flaws.has(:uneven_padding("3", "03"))
+  expect expanded("02 2", "02-02").flaws == [:misplaced("2")]
+  expect expanded("03", "3").flaws == [:missing_end("3"), :no_rooms, :uneven_padding("3", "03")]
 }
 
 type Number = Int where 0 <= it <= 12
