@@ -1,6 +1,6 @@
 // Decides which guests are told that their water will be off.
 import ./corridor { Room, RoomId }
-import ./plumbing { Plumbing, index_by_room, is_indexed }
+import ./plumbing { Plumbing, index_by_room, listed_at }
 import ./rounds { Round }
 
 // `rounds` has the positions of the rounds that leave the room dry.
@@ -41,23 +41,10 @@ pub fn for_rounds(rooms: [Room], plumbing: Plumbing, work: [Round]) -> List<Noti
     notice = Notice { room: id, rounds: listed_at(dry_rounds, id) }
     prove lists_dry_rounds(notice, work, plumbing)
     prove if not notice.rounds.is_empty() { notice.rounds.has(notice.rounds[0]) }
-    prove every at, round in work {
-      if is_dry(id, round, plumbing) { notice.rounds.has(at) }
-    }
-
-    prove is_owed_notice(id, rooms, work, plumbing)
-      == (room.is_occupied and not notice.rounds.is_empty())
     if room.is_occupied and not notice.rounds.is_empty() { notices.push(notice) }
   }
 
   notices
-}
-
-fn listed_at(index: Map<RoomId, Set<Int>>, room: RoomId) -> List<Int> {
-  claim every at: Int { result.has(at) == is_indexed(index, room, at) }
-
-  found = index.get(room) else return []
-  found.keys().sorted()
 }
 
 spec fn lists_dry_rounds(notice: Notice, work: [Round], plumbing: Plumbing) -> Bool {

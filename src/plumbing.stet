@@ -73,6 +73,7 @@ pub fn Plumbing.new(valves: [Valve]) -> Plumbing {
   Plumbing { valves, overlaps, by_room }
 }
 
+// Returns, for each room, the positions in `valves` of those that shut it off.
 pub fn index_by_room(valves: [Valve]) -> Map<RoomId, Set<ValveId>> {
   claim is_index_of(result, valves)
 
@@ -95,6 +96,13 @@ pub fn index_by_room(valves: [Valve]) -> Map<RoomId, Set<ValveId>> {
   }
 
   by_room
+}
+
+pub fn listed_at(by_room: Map<RoomId, Set<ValveId>>, room: RoomId) -> List<ValveId> {
+  claim every id: ValveId { result.has(id) == is_indexed(by_room, room, id) }
+
+  ids = by_room.get(room) else return []
+  ids.keys().sorted()
 }
 
 fn find_overlaps(
@@ -216,13 +224,12 @@ fn Plumbing.trusted_around(self, rooms: Set<RoomId>) -> List<ValveId> {
         and covers(@valves[id].rooms, rooms))
   }
 
-  prove rooms.has(rooms.key_at(0))
+  nearby = listed_at(@by_room, rooms.key_at(0))
   prove every id in 0..@valves.size {
-    if covers(@valves[id].rooms, rooms) { is_indexed(@by_room, rooms.key_at(0), id) }
+    if covers(@valves[id].rooms, rooms) { nearby.has(id) }
   }
 
-  nearby = @by_room.get(rooms.key_at(0)) else return []
-  nearby.keys().filter(id => @is_trusted(id) and @valves[id].rooms.has_all(rooms))
+  nearby.filter(id => @is_trusted(id) and @valves[id].rooms.has_all(rooms))
 }
 
 // A tie is always settled the same way, so that repairs that need the same shutoff share a valve.
