@@ -175,7 +175,6 @@ pub proof fn spares_all_it_can(plumbing: Plumbing, rooms: Set<RoomId>, other: Va
     and covers(plumbing.valves[other].rooms, plumbing.valves[id].rooms)
 
   if plumbing.valve_for(rooms) is some(id) {
-    prove rooms.has(rooms.key_at(0))
     smaller_is_inside(plumbing.valves[id], plumbing.valves[other], rooms.key_at(0))
   }
 }
