@@ -27,6 +27,14 @@ test "a flagged tag is distrusted only if its rooms are in doubt" {
   expect plumbing(["a,0-4,no", "b,9-5,no", "c,5-99,no", "d,1;12,no"]).trusted_names() == ["a"]
 }
 
+test "padding and dashes leave a tag in doubt only if they could change its rooms" {
+  corridor =
+    Corridor.new(["01", "2", "03", "4", "5", "4-5"].map(name => Room { name, is_occupied: true }))
+  tags = "valve,rooms,stuck\nuneven,01-5,no\nmisplaced,2-4,no\nambiguous,2;4-5,no\n"
+  found = Plumbing.read(tags, corridor)
+  expect found.overlaps.all(ids => ids.is_empty()) and found.trusted_names() == ["uneven"]
+}
+
 test "a valve that's listed twice is refused" {
   expect plumbing(["a,1,no", "a,2,no"]) fails BadLine {
     line: 3,
