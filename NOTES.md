@@ -20,3 +20,19 @@
 6. A range means the real rooms between its ends in strverscmp's order, and a missing end or
    inconsistent zero padding is always flagged.
 7. Rounds and notices come in corridor order.
+
+## Other rules
+- A name that's exactly a room's means that room, even if another differs only in its padding.
+  Capitals matter, so 3a isn't 3A.
+- A range may be written with a hyphen, an en dash or an em dash. A room's name may have dashes, as in
+  B-1-B-9, but no comma or semicolon.
+- Overlaps are judged on the real rooms that tags expand to. A stuck or doubtful valve still makes
+  one that it overlaps untrusted.
+- A stuck valve is stuck open, so it stays in the map and feeds those below it. Neither of two valves
+  with the same rooms is shown as feeding the other.
+- Of valves that affect equally few rooms, the one with the fewest flags is used, and then the first
+  listed. Vacant rooms count as affected.
+- Rounds go by the first room that loses water, and then the smaller goes first. A round isn't merged
+  into a larger one around it, so a guest may lose water more than once.
+- A room or a valve that's listed twice is refused, and so is a blank cell or a control character in a
+  column that's read. Two repairs may have the same name.
