@@ -22,8 +22,8 @@
 7. Rounds and notices come in corridor order.
 
 ## Other rules
-- A name that's exactly a room's means that room, even if another differs only in its padding.
-  Capitals matter, so 3a isn't 3A.
+- A name that's exactly a room's means that room, even if another differs only in its padding. But
+  4-5 has two readings if 4, 5 and 4-5 are all rooms. Capitals matter, so 3a isn't 3A.
 - A range may be written with a hyphen, an en dash or an em dash. A room's name may have dashes, as in
   B-1-B-9, but no comma or semicolon.
 - Overlaps are judged on the real rooms that tags expand to. A stuck or doubtful valve still makes
