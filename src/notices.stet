@@ -1,6 +1,6 @@
 // Decides which guests are told that their water will be off.
 import ./corridor { Room, RoomId }
-import ./plumbing { Plumbing, index_by_room, listed_at }
+import ./plumbing { Plumbing, index_by_room, is_rising, listed_at }
 import ./rounds { Round }
 
 // `rounds` has the positions of the rounds that leave the room dry.
@@ -27,6 +27,9 @@ pub fn for_rounds(rooms: [Room], plumbing: Plumbing, work: [Round]) -> List<Noti
 
   // No guest is surprised by a round, or warned of one that leaves the water on.
   claim every notice in result { lists_dry_rounds(notice, work, plumbing) }
+
+  // A notice names each of its rounds once, in order.
+  claim every notice in result { is_rising(notice.rounds) }
 
   dry_rounds = index_by_room(work.map(round => plumbing.valves[round.valve]))
   var notices = List<Notice>()

@@ -17,8 +17,9 @@ pub type Plumbing {
 }
   claim @overlaps.size == @valves.size
   claim is_index_of(@by_room, @valves)
-  // Exactly the pairs that overlap without nesting are recorded.
+  // Exactly the pairs that overlap without nesting are recorded, and none twice.
   claim every id, valve in @valves { lists_overlaps(@overlaps[id], valve, @valves) }
+  claim every ids in @overlaps { is_rising(ids) }
 
 pub spec fn covers(outer: Set<RoomId>, inner: Set<RoomId>) -> Bool {
   every room in inner { outer.has(room) }
@@ -98,8 +99,16 @@ pub fn index_by_room(valves: [Valve]) -> Map<RoomId, Set<ValveId>> {
   by_room
 }
 
+// In order, with no repeats.
+pub spec fn is_rising(ids: [Int]) -> Bool {
+  every later in 0..ids.size {
+    every earlier in 0..later { ids[earlier] < ids[later] }
+  }
+}
+
 pub fn listed_at(by_room: Map<RoomId, Set<ValveId>>, room: RoomId) -> List<ValveId> {
   claim every id: ValveId { result.has(id) == is_indexed(by_room, room, id) }
+  claim is_rising(result)
 
   ids = by_room.get(room) else return []
   ids.keys().sorted()
@@ -112,6 +121,7 @@ fn find_overlaps(
 ) -> List<ValveId> {
   proved require is_index_of(by_room, valves)
   claim lists_overlaps(result, valve, valves)
+  claim is_rising(result)
 
   var touching = Set<ValveId>()
   for room in valve.rooms {

@@ -1,6 +1,6 @@
 // Groups the repairs into rounds of work, with one valve closed for each.
 import ./corridor { Corridor, RoomId }
-import ./plumbing { Plumbing, ValveId, isolates }
+import ./plumbing { Plumbing, ValveId, is_rising, isolates }
 import ./ranges { Flag }
 import ./sheet
 
@@ -64,6 +64,11 @@ pub fn schedule(plumbing: Plumbing, repairs: [Repair]) -> Schedule {
       and (result.unplanned.has(id) or any round in result.rounds { round.repairs.has(id) })
   }
 
+  // No repair is listed twice, and each list is in the order of the file.
+  claim every round in result.rounds { is_rising(round.repairs) }
+  claim is_rising(result.unplanned)
+  claim every id in result.unplanned { 0 <= id < repairs.size }
+
   choices = repairs.map(repair => repair.valve(plumbing))
   rounds = group(choices).sorted_by(round => corridor_position(plumbing, round.valve))
   unplanned = List.filled_by(repairs.size, id => id).filter(id => choices[id] is none)
@@ -72,6 +77,7 @@ pub fn schedule(plumbing: Plumbing, repairs: [Repair]) -> Schedule {
 
 fn group(choices: [ValveId?]) -> List<Round> {
   claim result.all_distinct(round => round.valve)
+  claim every round in result { is_rising(round.repairs) }
   claim every round in result {
     choices.has(round.valve) and not round.repairs.is_empty() and every id: RepairId {
       round.repairs.has(id) == (0 <= id < choices.size and choices[id] == round.valve)
@@ -91,6 +97,7 @@ fn group(choices: [ValveId?]) -> List<Round> {
     invariant every valve, ids in by_valve {
       choices.has(valve)
         and not ids.is_empty()
+        and is_rising(ids)
         and every id: RepairId { ids.has(id) == (0 <= id < at and choices[id] == valve) }
     }
 
