@@ -174,6 +174,15 @@ pub fn Plumbing.valve_for(self, rooms: Set<RoomId>) -> ValveId? {
     }
   }
 
+  // A tie goes to the tag with the fewest flags, and then to the first listed.
+  claim if result is some(id) {
+    every at, other in @valves {
+      if isolates(other, rooms, @valves) and other.rooms.size == @valves[id].rooms.size {
+        (@valves[id].flags.size, id) <= (other.flags.size, at)
+      }
+    }
+  }
+
   @smallest(@trusted_around(rooms).filter(id => not @valves[id].is_stuck))
 }
 
@@ -186,6 +195,30 @@ pub proof fn spares_all_it_can(plumbing: Plumbing, rooms: Set<RoomId>, other: Va
 
   if plumbing.valve_for(rooms) is some(id) {
     smaller_is_inside(plumbing.valves[id], plumbing.valves[other], rooms.key_at(0))
+  }
+}
+
+// Two repairs never get different valves for the same shutoff.
+pub proof fn same_shutoff_same_valve(
+  plumbing: Plumbing,
+  a: Set<RoomId>,
+  b: Set<RoomId>,
+  shared: RoomId,
+) {
+  require not a.is_empty(), not b.is_empty()
+  claim if plumbing.valve_for(a) is some(one) and plumbing.valve_for(b) is some(other) {
+    (mine, theirs) = (plumbing.valves[one].rooms, plumbing.valves[other].rooms)
+    if mine.has(shared) and theirs.has(shared) and mine.size == theirs.size { one == other }
+  }
+
+  if plumbing.valve_for(a) is some(one) and plumbing.valve_for(b) is some(other) {
+    (mine, theirs) = (plumbing.valves[one], plumbing.valves[other])
+    if mine.rooms.has(shared)
+        and theirs.rooms.has(shared)
+        and mine.rooms.size == theirs.rooms.size {
+      smaller_is_inside(mine, theirs, shared)
+      smaller_is_inside(theirs, mine, shared)
+    }
   }
 }
 

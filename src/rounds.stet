@@ -1,6 +1,6 @@
 // Groups the repairs into rounds of work, with one valve closed for each.
 import ./corridor { Corridor, RoomId }
-import ./plumbing { Plumbing, ValveId, is_rising, isolates }
+import ./plumbing { Plumbing, ValveId, is_rising, isolates, same_shutoff_same_valve }
 import ./ranges { Flag }
 import ./sheet
 
@@ -34,8 +34,19 @@ fn Repair.valve(self, plumbing: Plumbing) -> ValveId? {
 
 // Rounds go by the first room that loses water, and then the smaller goes first.
 fn corridor_position(plumbing: Plumbing, valve: ValveId) -> (Int, Int) {
+  require 0 <= valve < plumbing.valves.size
+  claim plumbing.valves[valve].rooms.has(result.0) and result.1 == plumbing.valves[valve].rooms.size
+  claim every room in plumbing.valves[valve].rooms { result.0 <= room }
+
   rooms = plumbing.valves[valve].rooms
   (rooms.keys().min() else panic("a chosen valve covers its repair's rooms"), rooms.size)
+}
+
+// `a` reaches further up the corridor than `b`, or starts at the same room and is smaller.
+spec fn goes_before(a: Set<RoomId>, b: Set<RoomId>) -> Bool {
+  any first in a {
+    every room in b { first < room or (first == room and a.size < b.size) }
+  }
 }
 
 pub fn schedule(plumbing: Plumbing, repairs: [Repair]) -> Schedule {
@@ -50,6 +61,13 @@ pub fn schedule(plumbing: Plumbing, repairs: [Repair]) -> Schedule {
   }
 
   claim result.rounds.all_distinct(round => round.valve)
+
+  // Rounds are in corridor order. It's strict, so no two of them shut off the same rooms.
+  claim every at, round in result.rounds {
+    every earlier in result.rounds[..at] {
+      goes_before(plumbing.valves[earlier.valve].rooms, plumbing.valves[round.valve].rooms)
+    }
+  }
 
   // The plumber never opens a live pipe.
   claim every round in result.rounds {
@@ -71,8 +89,28 @@ pub fn schedule(plumbing: Plumbing, repairs: [Repair]) -> Schedule {
 
   choices = repairs.map(repair => repair.valve(plumbing))
   rounds = group(choices).sorted_by(round => corridor_position(plumbing, round.valve))
+  prove every at, round in rounds {
+    every earlier in rounds[..at] {
+      goes_before(plumbing.valves[earlier.valve].rooms, plumbing.valves[round.valve].rooms)
+    }
+  } by {
+    positions_never_tie(plumbing, repairs[earlier.repairs[0]], repairs[round.repairs[0]])
+  }
+
   unplanned = List.filled_by(repairs.size, id => id).filter(id => choices[id] is none)
   Schedule { rounds, unplanned }
+}
+
+proof fn positions_never_tie(plumbing: Plumbing, a: Repair, b: Repair) {
+  claim if a.valve(plumbing) is some(one) and b.valve(plumbing) is some(other) and one != other {
+    if corridor_position(plumbing, one) <= corridor_position(plumbing, other) {
+      goes_before(plumbing.valves[one].rooms, plumbing.valves[other].rooms)
+    }
+  }
+
+  if a.valve(plumbing) is some(one) and b.valve(plumbing) is not none {
+    same_shutoff_same_valve(plumbing, a.rooms, b.rooms, corridor_position(plumbing, one).0)
+  }
 }
 
 fn group(choices: [ValveId?]) -> List<Round> {
