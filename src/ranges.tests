@@ -61,6 +61,7 @@ test "a room's name can have a dash" {
 test "padding that's consistent isn't flagged" {
   expect expanded("08 09 10 120", "09-120") == Outcome { rooms: "09 10 120" }
   expect expanded("001 018 3A 101", "001-018") == Outcome { rooms: "001 018" }
+  expect expanded("3A 3B B01 B02", "3A-B02") == Outcome { rooms: "3A 3B B01 B02" }
   expect expanded("0 1 10", "0-10") == Outcome { rooms: "0 1 10" }
 }
 

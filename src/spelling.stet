@@ -19,19 +19,28 @@ pub fn unpadded(name: Str) -> Text {
 // Turns each digit into 0 and each letter into A, so 3B and 04F have one form, and 31 has another.
 pub fn form(name: Str) -> Text {
   var shape = ""
-  for char in unpadded(name).chars {
-    shape.push_char(match char {
-      '0'..='9' => '0'
-      'A'..='Z' | 'a'..='z' => 'A'
-      else => char
-    })
+  for char in unpadded(name).chars { shape.push_char(kind(char)) }
+  shape
+}
+
+// Like `form`, but with one 0 for a whole number, so 3B and 12F have one pattern.
+fn pattern(name: Str) -> Text {
+  var shape = ""
+  for char in name.chars {
+    if not (char.is_digit() and shape.ends_with("0")) { shape.push_char(kind(char)) }
   }
 
   shape
 }
 
-// Whether two names could belong to one numbering, as 9 and 012 could, but not 9 and 3A.
-pub fn are_alike(a: Str, b: Str) -> Bool { form(a).replace("0", "") == form(b).replace("0", "") }
+table kind(char: Char) -> Char {
+  '0'..='9'              => '0'
+  'A'..='Z' or 'a'..='z' => 'A'
+  else                   => char
+}
+
+// Whether two names could belong to one numbering, as 9 and 012 could, but not 9, 3A and B1.
+pub fn are_alike(a: Str, b: Str) -> Bool { pattern(a) == pattern(b) }
 
 // Whether one name pads a number to a width that the other doesn't reach, as with 01 and 9.
 pub fn paddings_clash(a: Str, b: Str) -> Bool {

@@ -3,6 +3,7 @@ expect ["007", "000", "0", "100", "B-01-020é", ""].map(name => unpadded(name))
 
 expect form("West 012-b") == "AAAA 00-A"
 expect are_alike("9", "012") and are_alike("3A", "12c") and not are_alike("9", "3A")
+expect not are_alike("3A", "B1") and not are_alike("PH", "PH2") and are_alike("B-9", "C-010")
 
 test "paddings clash when no one width explains both" {
   for (a, b) in [("01", "9"), ("001", "12"), ("01", "002"), ("2-01", "2-9"), ("é01é", "é2é")] {
