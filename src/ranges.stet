@@ -115,6 +115,12 @@ fn padding_flaws(corridor: Corridor, ends: Ends, covered: [RoomId]) -> List<Flaw
     flaws.push(:misplaced(corridor.rooms[room].name))
   }
 
+  // The rooms inside may still clash, with each other or with an end, as 3 does in 01-12.
+  if flaws.is_empty() {
+    names = [ends.first[..], ends.last[..]] + covered.map(room => corridor.rooms[room].name[..])
+    if spelling.find_clash(names) is some((a, b)) { flaws.push(:uneven_padding(a, b)) }
+  }
+
   flaws
 }
 

@@ -72,6 +72,15 @@ test "uneven padding is flagged even where it changes nothing" {
     == Outcome { rooms: "1 2 12", flaws: [:missing_end("01"), :uneven_padding("01", "1")] }
 }
 
+test "uneven padding is flagged among the rooms inside a range" {
+  expect expanded("01 02 3 04 12", "01-12")
+    == Outcome { rooms: "01 02 04 3 12", flaws: [:uneven_padding("01", "3")] }
+  expect expanded("B-01 B-3 B-12", "B-01-B-12").flaws == [:uneven_padding("B-01", "B-3")]
+  expect expanded("1 B01 B2 PH", "1-PH").flaws == [:uneven_padding("B01", "B2")]
+  expect expanded("2 12", "01-12").flaws == [:missing_end("01"), :uneven_padding("01", "2")]
+  expect expanded("01 3 10 12", "10-12") == Outcome { rooms: "10 12" }
+}
+
 test "a room that padding leaves out of a range, or brings into it, is named" {
   expect expanded("1 2 03 4", "1-4") == Outcome { rooms: "1 2 4", flaws: [:misplaced("03")] }
   expect expanded("1 05 12", "05-12") == Outcome { rooms: "05 1 12", flaws: [:misplaced("1")] }
@@ -99,6 +108,40 @@ test "however it's padded, a range that isn't in doubt covers the numbers betwee
   for room in rooms {
     expect outcome.rooms.words().has(room.name()) == (first.number <= room.number <= last.number)
   }
+}
+
+// Random hotels are nearly always flagged for some reason, so this tries every small one.
+test "padding is flagged unless one width explains a range's ends and the rooms between them" {
+  numbers: [Number] = [1, 3, 12]
+  widths: [Width] = [1, 2, 3]
+
+  // 12 is written the same way in widths 1 and 2.
+  choices = numbers
+    .flat_map(number => widths.map(width => Padded { number, width }))
+    .filter(choice => choice.name().size == choice.width)
+  var hotels: List<List<Padded>> = [[]]
+  for room in choices {
+    hotels.append(hotels.filter(rooms => rooms.size < 3).map(rooms => rooms + [room]))
+  }
+
+  for rooms in hotels {
+    for first in choices {
+      for last in choices { check_padding(rooms, first, last) }
+    }
+  }
+}
+
+fn check_padding(rooms: [Padded], first: Padded, last: Padded) {
+  outcome = expanded(rooms.map(room => room.name()).join(" "), "{first.name()}-{last.name()}")
+  inside = rooms.filter(room => {
+    first.number <= room.number <= last.number or outcome.rooms.words().has(room.name())
+  })
+
+  twins =
+    rooms.filter(room => [first, last].any(end => end.number == room.number and not rooms.has(end)))
+  involved = inside + twins + [first, last]
+  is_even = [1, 2, 3].any(width => involved.all(each => each.name() == each.number.zero_pad(width)))
+  expect outcome.flaws.any(flaw => flaw is :uneven_padding(_, _) | :misplaced(_)) == not is_even
 }
 
 table Fragment | text: Str {

@@ -42,29 +42,68 @@ table kind(char: Char) -> Char {
 // Whether two names could belong to one numbering, as 9 and 012 could, but not 9, 3A and B1.
 pub fn are_alike(a: Str, b: Str) -> Bool { pattern(a) == pattern(b) }
 
-// Whether one name pads a number to a width that the other doesn't reach, as with 01 and 9.
-pub fn paddings_clash(a: Str, b: Str) -> Bool {
-  are_alike(a, b) and (is_padded_wider(a, b) or is_padded_wider(b, a))
-}
+data Width { size: Int, is_padded: Bool }
 
-fn is_padded_wider(name: Str, other: Str) -> Bool {
-  others = numbers(other)
-  for at, number in numbers(name) {
-    if number.starts_with("0") and others.get(at) is some(same) and same.size < number.size {
-      return true
-    }
-  }
+// All that a clash depends on. `widths` has an item for each number in the name.
+data Padding { pattern: Text, widths: List<Width> }
 
-  false
-}
-
-fn numbers(name: Str) -> List<Text> {
-  var found = List<Text>(), at = 0
+fn Padding.of(name: Str) -> Padding {
+  var widths = List<Width>(), at = 0
   while name[at..].find_in(digits) is some(offset) {
     start = at + offset
     at = name.skip(start, digits)
-    found.push(name[start..at])
+    widths.push(Width { size: at - start, is_padded: name[start] == '0' })
   }
 
-  found
+  Padding { pattern: pattern(name), widths }
+}
+
+fn Padding.is_wider_than(self, other: Padding) -> Bool {
+  @pattern == other.pattern and any at, width in @widths {
+    width.is_padded and other.widths.get(at) is some(same) and same.size < width.size
+  }
+}
+
+// Whether one name pads a number to a width that the other doesn't reach, as with 01 and 9.
+pub fn paddings_clash(a: Str, b: Str) -> Bool {
+  Padding.of(a).is_wider_than(Padding.of(b)) or Padding.of(b).is_wider_than(Padding.of(a))
+}
+
+// Returns two of the names whose paddings clash. Thousands of names have only a few paddings, so
+// just those are compared.
+pub fn find_clash(names: [Str]) -> (Text, Text)? {
+  claim if result is none {
+    every a in names {
+      every b in names { not paddings_clash(a, b) }
+    }
+  }
+
+  claim if result is some((a, b)) { names.has(a) and names.has(b) and paddings_clash(a, b) }
+
+  var examples = Map<Padding, Text>()
+  for at, name in names {
+    invariant every padding, example in examples {
+      names.has(example) and Padding.of(example) == padding
+    }
+
+    invariant every done in names[..at] { examples.has(Padding.of(done)) }
+
+    _ = examples.get_or_insert(Padding.of(name), name)
+  }
+
+  paddings = examples.keys()
+  for wide in paddings.filter(each => each.widths.any(width => width.is_padded)) {
+    if paddings.first_where(each => wide.is_wider_than(each)) is some(narrow) {
+      prove Padding.of(examples[wide]) == wide
+      prove Padding.of(examples[narrow]) == narrow
+      prove wide.is_wider_than(narrow)
+      return (examples[wide], examples[narrow])
+    }
+  }
+
+  prove every wide in paddings {
+    every narrow in paddings { not wide.is_wider_than(narrow) }
+  }
+
+  none
 }
