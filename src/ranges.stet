@@ -124,14 +124,17 @@ fn padding_flaws(corridor: Corridor, ends: Ends, covered: [RoomId]) -> List<Flaw
   flaws
 }
 
-// strverscmp puts 03 before 1, so 1-12 leaves out a room that its writer surely meant. A room only
-// counts if it's padded or is named like an end, since nobody means 3A by 001-018.
+// strverscmp puts 03 before 1, so 1-12 leaves out a room that its writer surely meant, and 05-12
+// takes in 3A. A room that's left out only counts if it's padded or is named like an end, since
+// nobody means 3A by 001-018.
 fn first_misplaced(corridor: Corridor, ends: Ends, covered: [RoomId]) -> RoomId? {
   written = Set.of(covered)
   meant = Set.of(corridor.between_unpadded(ends.first, ends.last))
   disputed = written.difference(meant).union(meant.difference(written)).keys().sorted()
   disputed.first_where(room => {
     name = corridor.rooms[room].name
-    spelling.unpadded(name) != name or ends.names().any(end => spelling.are_alike(end, name))
+    written.has(room)
+      or spelling.unpadded(name) != name
+      or ends.names().any(end => spelling.are_alike(end, name))
   })
 }

@@ -84,6 +84,7 @@ test "uneven padding is flagged among the rooms inside a range" {
 test "a room that padding leaves out of a range, or brings into it, is named" {
   expect expanded("1 2 03 4", "1-4") == Outcome { rooms: "1 2 4", flaws: [:misplaced("03")] }
   expect expanded("1 05 12", "05-12") == Outcome { rooms: "05 1 12", flaws: [:misplaced("1")] }
+  expect expanded("3A 05 12", "05-12") == Outcome { rooms: "05 3A 12", flaws: [:misplaced("3A")] }
   expect expanded("1 03B 4", "1-4").flaws == [:misplaced("03B")]
   expect expanded("3A 03B 3C", "3A-3C").flaws == [:misplaced("03B")]
   expect expanded("01 02 10 12", "1-12").flaws.has(:misplaced("01"))
