@@ -38,6 +38,11 @@ test "a missing end that's unlike the nearest room looks like a slip" {
   expect expanded(hotel, "3A-F").flaws == [:missing_end("F"), :unlike_end("F", "301")]
 }
 
+test "a small letter, which sorts after every capital, can't stretch a trusted range" {
+  expect expanded("3A 3F 3H", "3A-3f")
+    == Outcome { rooms: "3A 3F 3H", flaws: [:missing_end("3f"), :unlike_end("3f", "3H")] }
+}
+
 test "a range that covers nothing is flagged" {
   expect expanded(hotel, "218-201") == Outcome { rooms: "", flaws: [:backwards] }
   expect expanded(hotel, "201-18").flaws == [:missing_end("18"), :backwards]

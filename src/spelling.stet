@@ -16,27 +16,28 @@ pub fn unpadded(name: Str) -> Text {
   kept
 }
 
-// Turns each digit into 0 and each letter into A, so 3B and 04F have one form, and 31 has another.
+// Turns each digit into 0 and each letter into A or a, so 3B has the form of 04F, but not of 3f.
 pub fn form(name: Str) -> Text {
   var shape = ""
   for char in unpadded(name).chars { shape.push_char(kind(char)) }
   shape
 }
 
-// Like `form`, but with one 0 for a whole number, so 3B and 12F have one pattern.
+// Like `form`, but in lower case and with one 0 for a whole number, so 3B and 12f have one pattern.
 fn pattern(name: Str) -> Text {
   var shape = ""
   for char in name.chars {
-    if not (char.is_digit() and shape.ends_with("0")) { shape.push_char(kind(char)) }
+    if not (char.is_digit() and shape.ends_with("0")) { shape.push_char(kind(char).lower_ascii()) }
   }
 
   shape
 }
 
 table kind(char: Char) -> Char {
-  '0'..='9'              => '0'
-  'A'..='Z' or 'a'..='z' => 'A'
-  else                   => char
+  '0'..='9' => '0'
+  'A'..='Z' => 'A'
+  'a'..='z' => 'a'
+  else      => char
 }
 
 // Whether two names could belong to one numbering, as 9 and 012 could, but not 9, 3A and B1.

@@ -1,7 +1,7 @@
 expect ["007", "000", "0", "100", "B-01-020é", ""].map(name => unpadded(name))
   == ["7", "0", "0", "100", "B-1-20é", ""]
 
-expect form("West 012-b") == "AAAA 00-A"
+expect form("West 012-b") == "Aaaa 00-a"
 expect are_alike("9", "012") and are_alike("3A", "12c") and not are_alike("9", "3A")
 expect not are_alike("3A", "B1") and not are_alike("PH", "PH2") and are_alike("B-9", "C-010")
 
