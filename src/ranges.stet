@@ -35,9 +35,9 @@ pub fn expand(corridor: Corridor, written: Str) -> Expansion {
   var rooms = Set<RoomId>(), flags = List<Flag>()
   if ranges.is_empty() { flags.push(Flag { range: written, flaw: :no_rooms }) }
   for range in ranges {
-    (covered, flaws) = expand_range(corridor, range)
-    rooms.extend(covered)
-    for flaw in flaws { flags.push(Flag { range, flaw }) }
+    meaning = expand_range(corridor, range)
+    rooms.extend(meaning.rooms)
+    for flaw in meaning.flaws { flags.push(Flag { range, flaw }) }
   }
 
   Expansion { rooms, flags }
@@ -68,14 +68,41 @@ fn readings(range: Str) -> List<Ends> {
   found
 }
 
-fn expand_range(corridor: Corridor, range: Str) -> (List<RoomId>, List<Flaw>) {
-  candidates = readings(range)
-  if candidates.count(ends => ends.real_count(corridor) == 2) > 1 { return ([], [:ambiguous]) }
-  if corridor.find(range) is some(room) { return ([room], []) }
+// What a range covers if these are its ends.
+data Meaning { ends: Ends, rooms: List<RoomId>, flaws: List<Flaw> }
 
-  ends = candidates.max_by(each => each.real_count(corridor)) else panic("a range has a reading")
-  covered = corridor.between(ends.first, ends.last)
-  (covered, end_flaws(corridor, ends, covered) + padding_flaws(corridor, ends, covered))
+fn Meaning.of(corridor: Corridor, ends: Ends) -> Meaning {
+  rooms = corridor.between(ends.first, ends.last)
+  flaws = end_flaws(corridor, ends, rooms) + padding_flaws(corridor, ends, rooms)
+  Meaning { ends, rooms, flaws }
+}
+
+fn expand_range(corridor: Corridor, range: Str) -> Meaning {
+  candidates = readings(range)
+  whole = Ends { first: range, last: range }
+  if candidates.count(ends => ends.real_count(corridor) == 2) > 1 {
+    return Meaning { ends: whole, rooms: [], flaws: [:ambiguous] }
+  }
+
+  if corridor.find(range) is some(room) { return Meaning { ends: whole, rooms: [room], flaws: [] } }
+
+  most = candidates.map(ends => ends.real_count(corridor)).max() else panic("a range has a reading")
+  tied = candidates.filter(ends => ends.real_count(corridor) == most)
+  likeliest(tied.map(ends => Meaning.of(corridor, ends)))
+}
+
+// Chooses among readings that name equally many real rooms, as all of B-1-B-9's do if the rooms are
+// B-2 to B-8.
+fn likeliest(meanings: [Meaning]) -> Meaning {
+  require not meanings.is_empty()
+
+  match meanings.filter(meaning => not meaning.flaws.any(flaw => leaves_doubt(flaw))) {
+    [only] => only
+    [first, ..] => Meaning { ..first, flaws: first.flaws + [:ambiguous] }
+    [] => meanings.first_where(meaning => {
+      not meaning.rooms.is_empty() and spelling.are_alike(meaning.ends.first, meaning.ends.last)
+    }) else meanings[0]
+  }
 }
 
 fn end_flaws(corridor: Corridor, ends: Ends, covered: [RoomId]) -> List<Flaw> {

@@ -63,6 +63,21 @@ test "a room's name can have a dash" {
   expect expanded("1 2 1-2", "1-2") == Outcome { rooms: "", flaws: [:ambiguous] }
 }
 
+test "a range of dashed names is still found when both of its ends are missing" {
+  expect expanded("B-2 B-8", "B-1-B-9")
+    == Outcome { rooms: "B-2 B-8", flaws: [:missing_end("B-1"), :missing_end("B-9")] }
+  expect expanded("B-2 B-8", "B-1-B-10") == Outcome {
+    rooms: "B-2 B-8",
+    flaws: [:missing_end("B-1"), :missing_end("B-10"), :unlike_end("B-10", "B-8")],
+  }
+}
+
+test "a range with a missing end is ambiguous only if two readings make sense" {
+  // This may be 1 to 2-3, or 1-2 to 3.
+  expect expanded("1 1-3 2-2 3", "1-2-3").flaws == [:missing_end("2-3"), :ambiguous]
+  expect expanded("7 9 B-8", "7-B-9") == Outcome { rooms: "7 9 B-8", flaws: [:missing_end("B-9")] }
+}
+
 test "padding that's consistent isn't flagged" {
   expect expanded("08 09 10 120", "09-120") == Outcome { rooms: "09 10 120" }
   expect expanded("001 018 3A 101", "001-018") == Outcome { rooms: "001 018" }
