@@ -79,29 +79,30 @@ fn Meaning.of(corridor: Corridor, ends: Ends) -> Meaning {
 
 fn expand_range(corridor: Corridor, range: Str) -> Meaning {
   candidates = readings(range)
+  exact = candidates.filter(ends => ends.real_count(corridor) == 2)
   whole = Ends { first: range, last: range }
-  if candidates.count(ends => ends.real_count(corridor) == 2) > 1 {
+  if exact.size > 1 {
     return Meaning { ends: whole, rooms: [], flaws: [:ambiguous] }
   }
 
   if corridor.find(range) is some(room) { return Meaning { ends: whole, rooms: [room], flaws: [] } }
+  if exact is [ends] { return Meaning.of(corridor, ends) }
 
-  most = candidates.map(ends => ends.real_count(corridor)).max() else panic("a range has a reading")
-  tied = candidates.filter(ends => ends.real_count(corridor) == most)
-  likeliest(tied.map(ends => Meaning.of(corridor, ends)))
+  likeliest(corridor, range, candidates.map(ends => Meaning.of(corridor, ends)))
 }
 
-// Chooses among readings that name equally many real rooms, as all of B-1-B-9's do if the rooms are
-// B-2 to B-8.
-fn likeliest(meanings: [Meaning]) -> Meaning {
-  require not meanings.is_empty()
-
-  match meanings.filter(meaning => not meaning.flaws.any(flaw => leaves_doubt(flaw))) {
+// Chooses among readings that each have a missing end, as all of B-1-B-9's do if the rooms are B-2
+// to B-8.
+fn likeliest(corridor: Corridor, range: Str, meanings: [Meaning]) -> Meaning {
+  plain = meanings.filter(meaning => not meaning.flaws.any(flaw => leaves_doubt(flaw)))
+  match plain {
     [only] => only
     [first, ..] => Meaning { ..first, flaws: first.flaws + [:ambiguous] }
-    [] => meanings.first_where(meaning => {
-      not meaning.rooms.is_empty() and spelling.are_alike(meaning.ends.first, meaning.ends.last)
-    }) else meanings[0]
+    [] => meanings.max_by(meaning => {
+      ends = meaning.ends
+      is_split_evenly = ends.first != range and spelling.are_alike(ends.first, ends.last)
+      (is_split_evenly, ends.real_count(corridor))
+    }) else panic("a range has a reading")
   }
 }
 

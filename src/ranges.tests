@@ -1,4 +1,5 @@
 import ./corridor { Room }
+import ./range_model { Name, Verdict }
 
 data Outcome { rooms: Text, flaws: List<Flaw> = [] }
 
@@ -64,7 +65,8 @@ test "a room's name can have a dash" {
 }
 
 test "a range of dashed names is still found when both of its ends are missing" {
-  expect expanded("B-2 B-8", "B-1-B-9")
+  expect expanded("", "B-1-B-1").flaws == [:missing_end("B-1"), :no_rooms]
+  expect expanded(each("B-2 B-8", "9 B-2 B-8"), "B-1-B-9")
     == Outcome { rooms: "B-2 B-8", flaws: [:missing_end("B-1"), :missing_end("B-9")] }
   expect expanded("B-2 B-8", "B-1-B-10") == Outcome {
     rooms: "B-2 B-8",
@@ -179,4 +181,84 @@ table Fragment | text: Str {
 test "any scribble covers a room or is in doubt" (fragments: List<Fragment>) {
   outcome = expanded("0 01 1 10 1A A-1 é1", fragments.map(fragment => fragment.text).join(""))
   expect outcome.rooms != "" or outcome.flaws.any(flaw => leaves_doubt(flaw))
+}
+
+fn verdict(corridor: Corridor, written: Str) -> Verdict {
+  found = expand(corridor, written)
+  Verdict {
+    rooms: found.rooms.keys().sorted().map(id => corridor.rooms[id].name),
+    missing_ends: found.flags.filter_map(flag => if flag.flaw is :missing_end(end) {
+      some(end)
+    } else {
+      none
+    }),
+    has_uneven_padding: found.flags.any(flag => flag.flaw is :uneven_padding(_, _) | :misplaced(_)),
+    is_in_doubt: not is_plain(found.flags),
+  }
+}
+
+// Tries every range whose ends are among the rooms and the missing names.
+fn check_ranges(listed: [Name], missing: [Name]) {
+  rooms = Map.of(listed, room => (room.written(), room)).values()
+  corridor = Corridor.new(rooms.map(room => Room { name: room.written(), is_occupied: true }))
+  for first in rooms + missing {
+    for last in rooms + missing {
+      tag = "{first.written()}-{last.written()}"
+      (found, expected) = (verdict(corridor, tag), range_model.judge(rooms, first, last))
+      if expected.is_in_doubt
+          and tag.count("-") > 1
+          and not first.shares_numbering(last)
+          and not expected.missing_ends.is_empty() {
+        // No reading makes sense, and nothing shows which dash the writer meant.
+        expect (tag, found.is_in_doubt, found.missing_ends.is_empty()) == (tag, true, false)
+      } else {
+        expect (tag, found) == (tag, expected)
+      }
+    }
+  }
+}
+
+type Rooms = List<Name> where it.size <= 6
+type Missing = List<Name> where it.size <= 2
+
+test "ranges of names with letters, dashes and zeros match the model" (
+  rooms: Rooms,
+  missing: Missing,
+) {
+  set_time_limit(120s)
+  check_ranges(rooms, missing)
+}
+
+// Random names seldom share a numbering, so these try every hotel made from a few that do.
+fn check_every_hotel(names: [Name]) {
+  var hotels: List<List<Name>> = [[]]
+  for name in names { hotels.append(hotels.map(rooms => rooms + [name])) }
+  for rooms in hotels {
+    check_ranges(rooms, names.filter(name => not rooms.has(name)))
+  }
+}
+
+test "ranges such as 3A-3F match the model in every small hotel" {
+  check_every_hotel(
+    range_model.Suffix.all.map(suffix => Name { number: 3, suffix })
+      + [Name { number: 10, suffix: :a }]
+  )
+}
+
+test "ranges such as B-1-B-9 match the model in every small hotel" {
+  numbers: [range_model.Number] = [1, 5, 9, 10]
+  check_every_hotel(
+    numbers.map(number => Name { wing: :dashed, number }) + [Name { number: 1 }, Name { number: 9 }]
+  )
+}
+
+test "ranges such as 05-12 match the model in every small hotel" {
+  check_every_hotel([
+    Name { number: 1, is_padded: true },
+    Name { number: 3, suffix: :a },
+    Name { number: 3, is_padded: true, suffix: :c },
+    Name { number: 5, is_padded: true },
+    Name { number: 5 },
+    Name { number: 12 },
+  ])
 }

@@ -1,4 +1,5 @@
 // These tests call the real C code, in its sandbox.
+import ./range_model
 
 fn sorted(names: [Text]) -> List<Text> { sorted_by_name(names, name => name) }
 
@@ -17,6 +18,7 @@ test "every pair of short names compares as it's sorted" {
   }
 
   in_order = sorted(Set.of(names).keys())
+  expect in_order == Set.of(names).keys().sorted_by(name => range_model.order_key(name))
   for i, a in in_order {
     for j, b in in_order { expect VersionOrder.compare(a, b).sign() == (i - j).sign() }
   }
