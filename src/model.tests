@@ -1,17 +1,39 @@
-// Compares the plan command with a slow model, on generated hotels. The model works on plain
-// numbers, and calls none of the program's code.
+// Compares all that the commands print with a slow model, on generated hotels. The model works on
+// plain numbers, and calls none of the program's code.
 import sim
-import server/scenarios { run_command }
+import server/scenarios { CommandResult, run_command }
 
 // There are few rooms, so ranges often meet, and they run past 9, where the order of text fails.
 pub type Number = Int where 7 <= it <= 13
 pub data Span { a: Number, b: Number }
 pub data Tag { span: Span, second: Span?, is_stuck: Bool }
-pub data Hotel { gap: Number?, vacant: List<Number>, tags: List<Tag>, repairs: List<Span> }
+pub type Naming = plain | padded | lettered | dashed | by_floor
+
+pub data Hotel {
+  naming: Naming,
+  gap: Number?,
+  vacant: List<Number>,
+  tags: List<Tag>,
+  repairs: List<Span>,
+}
 
 fn Span.low(self) -> Int { min(@a, @b) }
 fn Span.high(self) -> Int { max(@a, @b) }
-fn Span.written(self) -> Text { "{@low()}-{@high()}" }
+
+// Each naming keeps the numbers' order, and gains a digit at 10 as they do.
+fn Hotel.name(self, room: Int) -> Text {
+  match @naming {
+    :plain => "{room}"
+    :padded => room.zero_pad(2)
+    :lettered => ["3A", "3B", "3F", "10A", "10F", "11A", "11B"][room - 7]
+    :dashed => "B-{room}"
+    :by_floor => ["1-8", "1-9", "2-1", "2-10", "2-11", "3-10", "3-11"][room - 7]
+  }
+}
+
+fn Hotel.written(self, span: Span) -> Text { "{@name(span.low())}-{@name(span.high())}" }
+
+fn Hotel.valves(self) -> List<Int> { List.filled_by(@tags.size, valve => valve) }
 
 fn Tag.spans(self) -> List<Span> {
   if @second is some(more) { [@span, more] } else { [@span] }
@@ -23,84 +45,157 @@ fn Hotel.covered(self, spans: [Span]) -> List<Int> {
   @rooms().filter(room => spans.any(span => span.low() <= room <= span.high()))
 }
 
-// A range is in doubt if it's empty, or an end hasn't as many digits as the room nearest to it.
+// An end is like a room if it has as many digits.
+fn is_like(end: Int, room: Int) -> Bool { (end < 10) == (room < 10) }
+
+// A range is in doubt if it's empty, or an end is unlike the room nearest to it.
 fn Hotel.is_plain(self, span: Span) -> Bool {
   rooms = @covered([span])
   not rooms.is_empty()
-    and (rooms[0] < 10) == (span.low() < 10)
-    and (rooms[rooms.size - 1] < 10) == (span.high() < 10)
+    and is_like(span.low(), rooms[0])
+    and is_like(span.high(), rooms[rooms.size - 1])
 }
 
-fn Hotel.is_usable(self, tag: Tag) -> Bool {
-  mine = @covered(tag.spans())
-  crosses = @tags.any(other => {
-    theirs = @covered(other.spans())
-    0 < mine.count(room => theirs.has(room)) < min(mine.size, theirs.size)
-  })
-
-  not tag.is_stuck and not crosses and tag.spans().all(span => @is_plain(span))
-}
-
-fn Hotel.dry(self, valve: Int) -> List<Int> { @covered(@tags[valve].spans()) }
-
-fn Hotel.valve_for(self, repair: Span) -> Int? {
-  if not @is_plain(repair) { return none }
-  List
-    .filled_by(@tags.size, valve => valve)
-    .filter(
-      valve => @is_usable(@tags[valve]) and @covered([repair]).all(room => @dry(valve).has(room))
-    )
-    .min_by(
-      valve => (
-        @dry(valve).size,
-        @tags[valve].spans().count(span => @gap == span.a or @gap == span.b),
-      )
-    )
-}
-
-// The lines that `summary` should find.
-fn Hotel.expected(self) -> List<Text> {
-  choices = @repairs.map(repair => @valve_for(repair))
-  closed = List
-    .filled_by(@tags.size, valve => valve)
-    .filter(valve => choices.has(valve))
-    .sorted_by(valve => (@dry(valve)[0], @dry(valve).size))
+fn Hotel.flags(self, spans: [Span]) -> List<Text> {
+  gap = @gap else return []
   var lines = List<Text>()
-  for round, valve in closed {
-    lines.push("Round {round + 1}: close v{valve}")
-    for repair, choice in choices {
-      if choice == valve { lines.push("r{repair}") }
-    }
-  }
-
-  for repair, choice in choices {
-    if choice is none { lines.push("unplanned r{repair}") }
-  }
-
-  for room in @rooms() {
-    rounds =
-      List.filled_by(closed.size, at => at + 1).filter(round => @dry(closed[round - 1]).has(room))
-    if not rounds.is_empty() and not @vacant.any(each => each == room) {
-      lines.push("{[room] + rounds}")
+  for span in spans.filter(each => gap == each.a or gap == each.b) {
+    (range, end) = ("\"{@written(span)}\"", @name(gap))
+    lines.push("{range} names {end}, which isn't a room")
+    match @covered([span]).min_by(room => (room - gap).abs()) {
+      none => lines.push("{range} covers no rooms")
+      some(nearest) => if not is_like(gap, nearest) {
+        lines.push(
+          "{range} may be a slip, since {end} is unlike its nearest room, {@name(nearest)}"
+        )
+      }
     }
   }
 
   lines
 }
 
-// Keeps the decisions in a printed plan, and drops their wording.
-fn summary(plan: Str) -> List<Text> {
-  var lines = List<Text>()
-  for line in plan.lines() {
-    if line.starts_with("  Round ") {
-      lines.push(line.trim())
-    } else if line.starts_with("    Repair in ") {
-      lines.push(line.cut_last(' ').1 else "")
-    } else if line.starts_with("  r") {
-      lines.push("unplanned {line.cut(':').0.trim()}")
-    } else if line.starts_with("  Room ") {
-      lines.push("{line.split_in(ascii_set(" :,.")).filter_map(word => word.to_int())}")
+fn Hotel.dry(self, valve: Int) -> List<Int> { @covered(@tags[valve].spans()) }
+
+fn Hotel.shared(self, a: Int, b: Int) -> List<Int> { @dry(a).filter(room => @dry(b).has(room)) }
+
+fn Hotel.cross(self, a: Int, b: Int) -> Bool {
+  0 < @shared(a, b).size < min(@dry(a).size, @dry(b).size)
+}
+
+fn Hotel.trusted(self) -> List<Int> {
+  @valves().filter(valve => {
+    @tags[valve].spans().all(span => @is_plain(span))
+      and not @valves().any(other => @cross(valve, other))
+  })
+}
+
+fn Hotel.valve_for(self, repair: Span, trusted: [Int]) -> Int? {
+  if not @is_plain(repair) { return none }
+  trusted
+    .filter(valve => not @tags[valve].is_stuck)
+    .filter(valve => @covered([repair]).all(room => @dry(valve).has(room)))
+    .min_by(valve => (@dry(valve).size, @flags(@tags[valve].spans()).size))
+}
+
+// Three or more neighbors are shortened to their ends.
+fn Hotel.listed(self, rooms: [Int]) -> Text {
+  var parts = List<Text>()
+  for run in @rooms().split_where(room => not rooms.has(room)) {
+    names = run.map(room => @name(room))
+    if names.size < 3 {
+      parts.extend(names)
+    } else {
+      parts.push("{names[0]} to {names[names.size - 1]}")
     }
+  }
+
+  parts.join(", ")
+}
+
+fn Hotel.counted(self, valve: Int) -> Text {
+  rooms = @dry(valve)
+  match rooms.size {
+    0 => "no rooms"
+    1 => "{@listed(rooms)} (1 room)"
+    else => "{@listed(rooms)} ({rooms.size} rooms)"
+  }
+}
+
+fn Hotel.problems(self) -> List<Text> {
+  var lines = List<Text>()
+  for a, tag in @tags {
+    for flag in @flags(tag.spans()) { lines.push("v{a}: {flag}") }
+    for b in @valves().filter(other => other > a and @cross(a, other)) {
+      lines.push("v{a} and v{b} overlap without nesting: both claim {@listed(@shared(a, b))}")
+    }
+  }
+
+  lines
+}
+
+fn indented(lines: [Text]) -> Text { lines.map(line => "  {line}\n").join("") }
+
+fn first_section(title: Str, lines: [Text]) -> Text {
+  if lines.is_empty() { "{title}\n  none\n" } else { "{title}\n{indented(lines)}" }
+}
+
+fn section(title: Str, lines: [Text]) -> Text {
+  if lines.is_empty() { "" } else { "\n{title}\n{indented(lines)}" }
+}
+
+fn Hotel.expected_plan(self) -> CommandResult {
+  trusted = @trusted()
+  choices = @repairs.map(repair => @valve_for(repair, trusted))
+  closed = @valves()
+    .filter(valve => choices.has(valve))
+    .sorted_by(valve => (@dry(valve)[0], @dry(valve).size))
+  var work = List<Text>(), unplanned = List<Text>()
+  for round, valve in closed {
+    work.push("Round {round + 1}: close v{valve}")
+    work.push("  Water off: {@counted(valve)}")
+    for flag in @flags(@tags[valve].spans()) { work.push("  Check the tag: {flag}") }
+    for at, repair in @repairs {
+      if choices[at] != valve { continue }
+      work.push("  Repair in {@listed(@covered([repair]))}: r{at}")
+      for flag in @flags([repair]) { work.push("    Check the rooms: {flag}") }
+    }
+  }
+
+  for at, repair in @repairs {
+    if choices[at] is not none { continue }
+    unplanned.push(
+      if @is_plain(repair) {
+        "r{at}: no working, trusted valve shuts off {@listed(@covered([repair]))}"
+      } else {
+        "r{at}: its rooms are in doubt"
+      }
+    )
+    for flag in @flags([repair]) { unplanned.push("  {flag}") }
+  }
+
+  CommandResult {
+    exit_code: if unplanned.is_empty() { 0 } else { 1 },
+    stdout: first_section("Work rounds", work)
+      + section("Not planned", unplanned)
+      + section("Notices", @notices(closed))
+      + section("Tag problems", @problems()),
+  }
+}
+
+fn Hotel.notices(self, closed: [Int]) -> List<Text> {
+  var lines = List<Text>()
+  for room in @rooms() {
+    rounds =
+      List.filled_by(closed.size, at => at + 1).filter(round => @dry(closed[round - 1]).has(room))
+    if rounds.is_empty() or @vacant.any(each => each == room) { continue }
+    var during: Text = if rounds.size == 1 { "round" } else { "rounds" }
+    for at, round in rounds {
+      during.add(if at == 0 { " " } else if at == rounds.size - 1 { " and " } else { ", " })
+      during.add_int(round)
+    }
+
+    lines.push("Room {@name(room)}: Your water will be off for repairs during {during}.")
   }
 
   lines
@@ -113,23 +208,19 @@ fn yes_or_no(answer: Bool) -> Str {
 pub fn check(program: concurrent fn() -> u8, hotel: Hotel) {
   var rooms = "room,occupied\n", valves = "valve,rooms,stuck\n", repairs = "repair,rooms\n"
   for room in hotel.rooms().reversed() {
-    rooms.add("{room},{yes_or_no(not hotel.vacant.any(each => each == room))}\n")
+    rooms.add("{hotel.name(room)},{yes_or_no(not hotel.vacant.any(each => each == room))}\n")
   }
 
   for at, tag in hotel.tags {
     valves.add(
-      "v{at},{tag.spans().map(span => span.written()).join(";")},{yes_or_no(tag.is_stuck)}\n"
+      "v{at},{tag.spans().map(span => hotel.written(span)).join(";")},{yes_or_no(tag.is_stuck)}\n"
     )
   }
 
-  for at, repair in hotel.repairs { repairs.add("r{at},{repair.written()}\n") }
+  for at, repair in hotel.repairs { repairs.add("r{at},{hotel.written(repair)}\n") }
   files = [("rooms", rooms.bytes), ("valves", valves.bytes), ("repairs", repairs.bytes)]
   scenarios.run(program, autostart: false, files: files, () => {
-    outcome = run_command("plan rooms valves repairs")
-    expected = hotel.expected()
-    expect summary(outcome.stdout) == expected
-    expect (outcome.exit_code == 1) == expected.any(line => line.starts_with("unplanned"))
-    expect outcome.exit_code <= 1 and outcome.stderr == ""
+    expect run_command("plan rooms valves repairs") == hotel.expected_plan()
   })
 }
 
