@@ -55,6 +55,23 @@ test "a map with no problems exits with 0, and shows a room that's unlike its ne
   })
 }
 
+test "uneven padding inside a range is a problem, though the valve is still trusted"
+    with scenarios {
+  with_sample(() => {
+    write_file("rooms", "room,occupied\n01,y\n02,y\n3,y\n04,y\n12,y\n")
+    write_file("valves", "valve,rooms,stuck\nMain,01-12,n\n")
+    expected = """
+      Plumbing map
+        Main: 01 to 12 (5 rooms)
+
+      Tag problems
+        Main: "01-12" has inconsistent zero padding: 01 and 3
+
+      """
+    expect run_command("map rooms valves") == CommandResult { exit_code: 1, stdout: expected }
+  })
+}
+
 test "the sample's plan" with scenarios {
   with_sample(() => {
     expected = """
@@ -146,8 +163,12 @@ test "a reader that goes away ends the tool with 141" with scenarios {
   })
 }
 
-test "a plan matches the model's" (hotel: model.Hotel) with scenarios { model.check(main, hotel) }
+test "a map and a plan match the model's" (hotel: model.Hotel) with scenarios {
+  set_time_limit(120s)
+  model.check(main, hotel)
+}
 
-test "a plan matches the model's when few tags cross" (hotel: model.Hotel) with scenarios {
+test "a map and a plan match the model's when few tags cross" (hotel: model.Hotel) with scenarios {
+  set_time_limit(120s)
   model.check(main, hotel.mostly_sound())
 }

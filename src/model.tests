@@ -201,6 +201,42 @@ fn Hotel.notices(self, closed: [Int]) -> List<Text> {
   lines
 }
 
+fn Hotel.feeder(self, valve: Int, trusted: [Int]) -> Int? {
+  trusted
+    .filter(other => @shared(valve, other) == @dry(valve) and @dry(other) != @dry(valve))
+    .min_by(other => (@dry(other).size, @flags(@tags[other].spans()).size))
+}
+
+fn Hotel.valve_line(self, valve: Int) -> Text {
+  "v{valve}{if @tags[valve].is_stuck { " (stuck)" } else { "" }}: {@counted(valve)}"
+}
+
+// The valves that `source` feeds, each followed by those that it feeds in turn.
+fn Hotel.branch(self, source: Int?, trusted: [Int]) -> List<Text> {
+  var lines = List<Text>()
+  fed = trusted.filter(valve => @feeder(valve, trusted) == source)
+  for valve in fed.sorted_by(each => @dry(each)[0]) {
+    lines.push(@valve_line(valve))
+    for line in @branch(valve, trusted) { lines.push("  {line}") }
+  }
+
+  lines
+}
+
+fn Hotel.expected_map(self) -> CommandResult {
+  trusted = @trusted()
+  untrusted = @valves()
+    .filter(valve => not trusted.has(valve))
+    .sorted_by(valve => @dry(valve).first() else Int.max_value())
+  problems = @problems()
+  CommandResult {
+    exit_code: if problems.is_empty() { 0 } else { 1 },
+    stdout: first_section("Plumbing map", @branch(none, trusted))
+      + section("Not trusted", untrusted.map(valve => @valve_line(valve)))
+      + section("Tag problems", problems),
+  }
+}
+
 fn yes_or_no(answer: Bool) -> Str {
   if answer { "yes" } else { "no" }
 }
@@ -220,6 +256,7 @@ pub fn check(program: concurrent fn() -> u8, hotel: Hotel) {
   for at, repair in hotel.repairs { repairs.add("r{at},{hotel.written(repair)}\n") }
   files = [("rooms", rooms.bytes), ("valves", valves.bytes), ("repairs", repairs.bytes)]
   scenarios.run(program, autostart: false, files: files, () => {
+    expect run_command("map rooms valves") == hotel.expected_map()
     expect run_command("plan rooms valves repairs") == hotel.expected_plan()
   })
 }

@@ -280,5 +280,9 @@ fn Plumbing.smallest(self, ids: [ValveId]) -> ValveId? {
 }
 
 pub fn Plumbing.has_problems(self) -> Bool {
+  claim result == any valve in @valves {
+    not valve.flags.is_empty() or any other in @valves { overlap_without_nesting(valve, other) }
+  }
+
   @valves.any(valve => not valve.flags.is_empty()) or @overlaps.any(ids => not ids.is_empty())
 }
