@@ -136,6 +136,27 @@ test "a repair that can't be planned is listed with the reason, and the rest go 
   })
 }
 
+test "a repair isn't planned if padding or a dash leaves its rooms in doubt" with scenarios {
+  with_sample(() => {
+    write_file("rooms", "room,occupied\n2,y\n03,y\n4,y\n5,y\n4-5,y\n")
+    write_file("valves", "valve,rooms,stuck\nMain,03;2;4;4-5-5,n\n")
+    write_file("repairs", "repair,rooms\nTap,2-4\nSink,2;4-5\n")
+    expected = """
+      Work rounds
+        none
+
+      Not planned
+        Tap: its rooms are in doubt
+          "2-4" has inconsistent zero padding, which decides whether it covers 03
+        Sink: its rooms are in doubt
+          "4-5" can be read in more than one way
+
+      """
+    expect run_command("plan rooms valves repairs")
+      == CommandResult { exit_code: 1, stdout: expected }
+  })
+}
+
 fn refusal(message: Str) -> CommandResult {
   CommandResult { exit_code: 2, stderr: "shutoff: {message}\n" }
 }

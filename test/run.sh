@@ -40,5 +40,11 @@ END
 expect_exit 2 map rooms missing
 grep -q 'no such file or folder' err
 
+# A plan that was cut short mustn't pass for a whole one, since its last notices would be missing.
+code=0
+"$PROGRAM" plan rooms valves repairs > /dev/full 2> err || code=$?
+test "$code" = 3
+grep -q 'the output is incomplete' err
+
 expect_exit 0 --help
 grep -q usage out
