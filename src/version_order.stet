@@ -12,6 +12,28 @@ pub port VersionOrder {
     require names.all(name => not name.has(0))
 }
 
+// An order of names, as a number for each. A claim can't call C, so claims are about every order
+// that C's answers agree with. strverscmp's is one, as long as the C code is right.
+pub type Order = Map<Text, Int>
+
+pub spec fn place(order: Order, name: Str) -> Int { order.get(name) else 0 }
+
+// All of C's answers so far agree with the order.
+pub spec fn answers_follow(order: Order) -> Bool {
+  (every VersionOrder.compare(a, b) returned sign {
+    (sign < 0) == (place(order, a) < place(order, b))
+      and (sign > 0) == (place(order, a) > place(order, b))
+  }) and every VersionOrder.ranks(names) returned ranks { are_ranks_in(order, names, ranks) }
+}
+
+spec fn are_ranks_in(order: Order, names: [Text], ranks: [Int]) -> Bool {
+  ranks.size == names.size and every i, a in names {
+    every j, b in names {
+      if ranks[i] <= ranks[j] { a == b or place(order, a) < place(order, b) }
+    }
+  }
+}
+
 // C only supplies the keys, so it can't lose an item or repeat one.
 pub fn sorted_by_name<T: Copy>(items: [T], name: fn(T) -> Text) -> List<T> {
   ranks = VersionOrder.ranks(items.map(name))
