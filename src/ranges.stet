@@ -2,7 +2,7 @@
 import unicode
 import ./corridor { Corridor, RoomId, separators }
 import ./spelling
-import ./version_order { VersionOrder }
+import ./version_order { Order, VersionOrder, answers_follow }
 
 pub type Flaw =
   | missing_end(Text)
@@ -28,19 +28,72 @@ pub data Flag { range: Text, flaw: Flaw }
 
 pub fn is_plain(flags: [Flag]) -> Bool { not flags.any(flag => leaves_doubt(flag.flaw)) }
 
-pub data Expansion { rooms: Set<RoomId>, flags: List<Flag> }
+pub type Expansion {
+  pub readonly rooms: Set<RoomId>,
+  pub readonly flags: List<Flag>,
+  meanings: ProofOnly<List<Meaning>>,  // How each range was read.
+}
+
+fn ranges_in(written: Str) -> List<Str> {
+  written.split_in(separators).map(part => unicode.trim(part)).filter(part => part != "")
+}
 
 pub fn expand(corridor: Corridor, written: Str) -> Expansion {
-  ranges = written.split_in(separators).map(part => unicode.trim(part)).filter(part => part != "")
-  var rooms = Set<RoomId>(), flags = List<Flag>()
-  if ranges.is_empty() { flags.push(Flag { range: written, flaw: :no_rooms }) }
-  for range in ranges {
-    meaning = expand_range(corridor, range)
-    rooms.extend(meaning.rooms)
-    for flaw in meaning.flaws { flags.push(Flag { range, flaw }) }
+  // Each range is read at one of its dashes or as a single room, and a missing end is flagged.
+  claim result.meanings.size == ranges_in(written).size
+  claim every at, meaning in result.meanings {
+    meaning.is_reading_of(ranges_in(written)[at], corridor)
   }
 
-  Expansion { rooms, flags }
+  claim has_flags_of(result.flags, ranges_in(written), result.meanings)
+
+  // The tag covers exactly the real rooms between the ends of its ranges.
+  claim has_rooms_of(result.rooms, result.meanings)
+  claim every order: Order {
+    if corridor.is_sorted_by(order) and answers_follow(order) {
+      every meaning in result.meanings {
+        meaning.is_exact(corridor, order) or meaning.flaws == [:ambiguous]
+      }
+    }
+  }
+
+  ranges = ranges_in(written)
+  var rooms = Set<RoomId>(), flags = List<Flag>()
+  spec var meanings = List<Meaning>()
+  if ranges.is_empty() { flags.push(Flag { range: written, flaw: :no_rooms }) }
+  for done, range in ranges {
+    invariant meanings.size == done
+    invariant every at, meaning in meanings { meaning.is_reading_of(ranges[at], corridor) }
+    invariant has_flags_of(flags, ranges, meanings) and has_rooms_of(rooms, meanings)
+    invariant every order: Order {
+      if corridor.is_sorted_by(order) and answers_follow(order) {
+        every meaning in meanings {
+          meaning.is_exact(corridor, order) or meaning.flaws == [:ambiguous]
+        }
+      }
+    }
+
+    meaning = expand_range(corridor, range)
+    spec meanings += [meaning]
+    rooms.extend(meaning.rooms)
+    flags.append(meaning.flaws.map(flaw => Flag { range, flaw }))
+  }
+
+  Expansion { rooms, flags, meanings: proof_only(meanings) }
+}
+
+spec fn has_rooms_of(rooms: Set<RoomId>, meanings: [Meaning]) -> Bool {
+  every id: RoomId {
+    rooms.has(id) == any meaning in meanings { meaning.rooms.has(id) }
+  }
+}
+
+spec fn has_flags_of(flags: [Flag], ranges: [Str], meanings: [Meaning]) -> Bool {
+  meanings.size <= ranges.size and every at, meaning in meanings {
+    every flaw in meaning.flaws {
+      any flag in flags { flag.range == ranges[at] and flag.flaw == flaw }
+    }
+  }
 }
 
 // A single room is a range whose ends are the same.
@@ -56,6 +109,8 @@ fn Ends.real_count(self, corridor: Corridor) -> Int {
 
 // A dash may join two ends, or be part of a name, as in B-1-B-9. The last reading is a single room.
 fn readings(range: Str) -> List<Ends> {
+  claim result.has(Ends { first: range, last: range })
+
   var found = List<Ends>()
   for (at, char) in unicode.char_indices(range) {
     if char is not '-' | '–' | '—' { continue }
@@ -71,29 +126,94 @@ fn readings(range: Str) -> List<Ends> {
 // What a range covers if these are its ends.
 data Meaning { ends: Ends, rooms: List<RoomId>, flaws: List<Flaw> }
 
+// It has exactly the real rooms that sort between its ends.
+spec fn Meaning.is_exact(self, corridor: Corridor, order: Order) -> Bool {
+  every id: RoomId {
+    @rooms.has(id) == corridor.is_between(id, @ends.first, @ends.last, order)
+  }
+}
+
+// Each end that isn't a room is flagged as missing, and nothing else is.
+spec fn flags_missing_ends(flaws: [Flaw], ends: Ends, corridor: Corridor) -> Bool {
+  every name: Text {
+    flaws.has(:missing_end(name))
+      == ((name == ends.first or name == ends.last) and not corridor.has_room(name))
+  }
+}
+
+spec fn Meaning.is_reading_of(self, range: Str, corridor: Corridor) -> Bool {
+  readings(range).has(@ends) and flags_missing_ends(@flaws, @ends, corridor)
+}
+
 fn Meaning.of(corridor: Corridor, ends: Ends) -> Meaning {
+  claim result.ends == ends and flags_missing_ends(result.flaws, ends, corridor)
+  claim every order: Order {
+    if corridor.is_sorted_by(order) and answers_follow(order) { result.is_exact(corridor, order) }
+  }
+
   rooms = corridor.between(ends.first, ends.last)
   flaws = end_flaws(corridor, ends, rooms) + padding_flaws(corridor, ends, rooms)
   Meaning { ends, rooms, flaws }
 }
 
 fn expand_range(corridor: Corridor, range: Str) -> Meaning {
-  candidates = readings(range)
-  exact = candidates.filter(ends => ends.real_count(corridor) == 2)
-  whole = Ends { first: range, last: range }
-  if exact.size > 1 {
-    return Meaning { ends: whole, rooms: [], flaws: [:ambiguous] }
+  claim result.is_reading_of(range, corridor)
+  claim every order: Order {
+    if corridor.is_sorted_by(order) and answers_follow(order) {
+      result.is_exact(corridor, order) or result.flaws == [:ambiguous]
+    }
   }
 
-  if corridor.find(range) is some(room) { return Meaning { ends: whole, rooms: [room], flaws: [] } }
+  // A reading whose ends are both real always wins, and it's ambiguous only if there's another.
+  claim every ends in readings(range) {
+    if ends.real_count(corridor) == 2 {
+      if readings(range).count(each => each.real_count(corridor) == 2) == 1 {
+        result.ends == ends and not result.flaws.has(:ambiguous)
+      } else {
+        result.flaws == [:ambiguous]
+      }
+    }
+  }
+
+  candidates = readings(range)
+  exact = candidates.filter(ends => ends.real_count(corridor) == 2)
+  if exact.size > 1 {
+    return Meaning { ends: exact[0], rooms: [], flaws: [:ambiguous] }
+  }
+
+  if corridor.find(range) is some(room) {
+    return Meaning { ends: Ends { first: range, last: range }, rooms: [room], flaws: [] }
+  }
+
   if exact is [ends] { return Meaning.of(corridor, ends) }
 
-  likeliest(corridor, range, candidates.map(ends => Meaning.of(corridor, ends)))
+  var meanings = List<Meaning>()
+  for ends in candidates {
+    invariant every meaning in meanings {
+      candidates.has(meaning.ends) and flags_missing_ends(meaning.flaws, meaning.ends, corridor)
+    }
+
+    invariant every order: Order {
+      if corridor.is_sorted_by(order) and answers_follow(order) {
+        every meaning in meanings { meaning.is_exact(corridor, order) }
+      }
+    }
+
+    meanings.push(Meaning.of(corridor, ends))
+  }
+
+  likeliest(corridor, range, meanings)
 }
 
 // Chooses among readings that each have a missing end, as all of B-1-B-9's do if the rooms are B-2
 // to B-8.
 fn likeliest(corridor: Corridor, range: Str, meanings: [Meaning]) -> Meaning {
+  claim any meaning in meanings {
+    result.ends == meaning.ends
+      and result.rooms == meaning.rooms
+      and (result.flaws == meaning.flaws or result.flaws == meaning.flaws + [:ambiguous])
+  }
+
   plain = meanings.filter(meaning => not meaning.flaws.any(flaw => leaves_doubt(flaw)))
   match plain {
     [only] => only
@@ -107,6 +227,8 @@ fn likeliest(corridor: Corridor, range: Str, meanings: [Meaning]) -> Meaning {
 }
 
 fn end_flaws(corridor: Corridor, ends: Ends, covered: [RoomId]) -> List<Flaw> {
+  claim flags_missing_ends(result, ends, corridor) and not result.has(:ambiguous)
+
   var flaws = List<Flaw>()
   for end in ends.names() {
     if corridor.find(end) is not none { continue }
@@ -126,6 +248,8 @@ fn end_flaws(corridor: Corridor, ends: Ends, covered: [RoomId]) -> List<Flaw> {
 }
 
 fn padding_flaws(corridor: Corridor, ends: Ends, covered: [RoomId]) -> List<Flaw> {
+  claim every flaw in result { flaw is :uneven_padding(_, _) | :misplaced(_) }
+
   var flaws = List<Flaw>()
   if spelling.paddings_clash(ends.first, ends.last) {
     flaws.push(:uneven_padding(ends.first, ends.last))
