@@ -46,6 +46,20 @@ pub spec fn Corridor.is_between(self, id: RoomId, first: Str, last: Str, order: 
     and place(order, first) <= place(order, @rooms[id].name) <= place(order, last)
 }
 
+// It would sort from `first` to `last` if nobody wrote leading zeros.
+pub spec fn Corridor.is_between_unpadded(
+  self,
+  id: RoomId,
+  first: Str,
+  last: Str,
+  order: Order,
+) -> Bool {
+  0 <= id < @rooms.size
+    and place(order, spelling.unpadded(first))
+      <= place(order, spelling.unpadded(@rooms[id].name))
+      <= place(order, spelling.unpadded(last))
+}
+
 // These separate the ranges on a tag, so no room's name has one.
 pub const separators = ascii_set(",;")
 
@@ -115,11 +129,8 @@ pub fn Corridor.between_unpadded(self, first: Str, last: Str) -> List<RoomId> {
   claim every id in result { 0 <= id < @rooms.size }
   claim every order: Order {
     if @is_sorted_by(order) and answers_follow(order) {
-      every id, room in @rooms {
-        result.has(id)
-          == (place(order, spelling.unpadded(first))
-            <= place(order, spelling.unpadded(room.name))
-            <= place(order, spelling.unpadded(last)))
+      every id: RoomId {
+        result.has(id) == @is_between_unpadded(id, first, last, order)
       }
     }
   }

@@ -39,7 +39,8 @@ fn ranges_in(written: Str) -> List<Str> {
 }
 
 pub fn expand(corridor: Corridor, written: Str) -> Expansion {
-  // Each range is read at one of its dashes or as a single room, and a missing end is flagged.
+  // Each range is read at one of its dashes or as a single room. A missing end or inconsistent
+  // padding is flagged.
   claim result.meanings.size == ranges_in(written).size
   claim every at, meaning in result.meanings {
     meaning.is_reading_of(ranges_in(written)[at], corridor)
@@ -82,20 +83,6 @@ pub fn expand(corridor: Corridor, written: Str) -> Expansion {
   Expansion { rooms, flags, meanings: proof_only(meanings) }
 }
 
-spec fn has_rooms_of(rooms: Set<RoomId>, meanings: [Meaning]) -> Bool {
-  every id: RoomId {
-    rooms.has(id) == any meaning in meanings { meaning.rooms.has(id) }
-  }
-}
-
-spec fn has_flags_of(flags: [Flag], ranges: [Str], meanings: [Meaning]) -> Bool {
-  meanings.size <= ranges.size and every at, meaning in meanings {
-    every flaw in meaning.flaws {
-      any flag in flags { flag.range == ranges[at] and flag.flaw == flaw }
-    }
-  }
-}
-
 // A single room is a range whose ends are the same.
 data Ends { first: Text, last: Text }
 
@@ -126,27 +113,9 @@ fn readings(range: Str) -> List<Ends> {
 // What a range covers if these are its ends.
 data Meaning { ends: Ends, rooms: List<RoomId>, flaws: List<Flaw> }
 
-// It has exactly the real rooms that sort between its ends.
-spec fn Meaning.is_exact(self, corridor: Corridor, order: Order) -> Bool {
-  every id: RoomId {
-    @rooms.has(id) == corridor.is_between(id, @ends.first, @ends.last, order)
-  }
-}
-
-// Each end that isn't a room is flagged as missing, and nothing else is.
-spec fn flags_missing_ends(flaws: [Flaw], ends: Ends, corridor: Corridor) -> Bool {
-  every name: Text {
-    flaws.has(:missing_end(name))
-      == ((name == ends.first or name == ends.last) and not corridor.has_room(name))
-  }
-}
-
-spec fn Meaning.is_reading_of(self, range: Str, corridor: Corridor) -> Bool {
-  readings(range).has(@ends) and flags_missing_ends(@flaws, @ends, corridor)
-}
-
 fn Meaning.of(corridor: Corridor, ends: Ends) -> Meaning {
   claim result.ends == ends and flags_missing_ends(result.flaws, ends, corridor)
+  claim flags_clashes(result.flaws, ends, result.rooms, corridor)
   claim every order: Order {
     if corridor.is_sorted_by(order) and answers_follow(order) { result.is_exact(corridor, order) }
   }
@@ -189,9 +158,7 @@ fn expand_range(corridor: Corridor, range: Str) -> Meaning {
 
   var meanings = List<Meaning>()
   for ends in candidates {
-    invariant every meaning in meanings {
-      candidates.has(meaning.ends) and flags_missing_ends(meaning.flaws, meaning.ends, corridor)
-    }
+    invariant every meaning in meanings { meaning.is_reading_of(range, corridor) }
 
     invariant every order: Order {
       if corridor.is_sorted_by(order) and answers_follow(order) {
@@ -249,6 +216,12 @@ fn end_flaws(corridor: Corridor, ends: Ends, covered: [RoomId]) -> List<Flaw> {
 
 fn padding_flaws(corridor: Corridor, ends: Ends, covered: [RoomId]) -> List<Flaw> {
   claim every flaw in result { flaw is :uneven_padding(_, _) | :misplaced(_) }
+  claim flags_clashes(result, ends, covered, corridor)
+  claim every order: Order {
+    if corridor.is_sorted_by(order) and answers_follow(order) {
+      doubts_strays(result, ends, covered, corridor, order)
+    }
+  }
 
   var flaws = List<Flaw>()
   if spelling.paddings_clash(ends.first, ends.last) {
@@ -280,6 +253,14 @@ fn padding_flaws(corridor: Corridor, ends: Ends, covered: [RoomId]) -> List<Flaw
 // takes in 3A. A room that's left out only counts if it's padded or is named like an end, since
 // nobody means 3A by 001-018.
 fn first_misplaced(corridor: Corridor, ends: Ends, covered: [RoomId]) -> RoomId? {
+  claim every order: Order {
+    if result is none and corridor.is_sorted_by(order) and answers_follow(order) {
+      every id in covered {
+        corridor.is_between_unpadded(id, ends.first, ends.last, order)
+      }
+    }
+  }
+
   written = Set.of(covered)
   meant = Set.of(corridor.between_unpadded(ends.first, ends.last))
   disputed = written.difference(meant).union(meant.difference(written)).keys().sorted()
@@ -289,4 +270,77 @@ fn first_misplaced(corridor: Corridor, ends: Ends, covered: [RoomId]) -> RoomId?
       or spelling.unpadded(name) != name
       or ends.names().any(end => spelling.are_alike(end, name))
   })
+}
+
+// The rest defines the words that the claims above use.
+
+spec fn has_rooms_of(rooms: Set<RoomId>, meanings: [Meaning]) -> Bool {
+  every id: RoomId {
+    rooms.has(id) == any meaning in meanings { meaning.rooms.has(id) }
+  }
+}
+
+spec fn has_flags_of(flags: [Flag], ranges: [Str], meanings: [Meaning]) -> Bool {
+  meanings.size <= ranges.size and every at, meaning in meanings {
+    every flaw in meaning.flaws {
+      any flag in flags { flag.range == ranges[at] and flag.flaw == flaw }
+    }
+  }
+}
+
+spec fn Meaning.is_reading_of(self, range: Str, corridor: Corridor) -> Bool {
+  readings(range).has(@ends)
+    and flags_missing_ends(@flaws, @ends, corridor)
+    and (flags_clashes(@flaws, @ends, @rooms, corridor) or @flaws.has(:ambiguous))
+}
+
+// It has exactly the real rooms that sort between its ends, and it's in doubt if one is a stray.
+spec fn Meaning.is_exact(self, corridor: Corridor, order: Order) -> Bool {
+  doubts_strays(@flaws, @ends, @rooms, corridor, order) and every id: RoomId {
+    @rooms.has(id) == corridor.is_between(id, @ends.first, @ends.last, order)
+  }
+}
+
+// A valve is never trusted to shut off a room that only zero padding puts in its range.
+spec fn doubts_strays(
+  flaws: [Flaw],
+  ends: Ends,
+  covered: [RoomId],
+  corridor: Corridor,
+  order: Order,
+) -> Bool {
+  (any flaw in flaws { leaves_doubt(flaw) }) or every id in covered {
+    corridor.is_between_unpadded(id, ends.first, ends.last, order)
+  }
+}
+
+// Each end that isn't a room is flagged as missing, and nothing else is.
+spec fn flags_missing_ends(flaws: [Flaw], ends: Ends, corridor: Corridor) -> Bool {
+  every name: Text {
+    flaws.has(:missing_end(name))
+      == ((name == ends.first or name == ends.last) and not corridor.has_room(name))
+  }
+}
+
+spec fn flags_clashes(flaws: [Flaw], ends: Ends, covered: [RoomId], corridor: Corridor) -> Bool {
+  is_evenly_padded(ends, covered, corridor)
+    or any flaw in flaws { flaw is :uneven_padding(_, _) | :misplaced(_) }
+}
+
+// No two names clash, among the ends and the rooms between them.
+spec fn is_evenly_padded(ends: Ends, covered: [RoomId], corridor: Corridor) -> Bool {
+  opaque
+  every a: Text {
+    every b: Text {
+      if a != b and is_named(a, ends, covered, corridor) and is_named(b, ends, covered, corridor) {
+        not spelling.paddings_clash(a, b)
+      }
+    }
+  }
+}
+
+spec fn is_named(name: Str, ends: Ends, covered: [RoomId], corridor: Corridor) -> Bool {
+  name == ends.first
+    or name == ends.last
+    or any id in covered { corridor.rooms.get(id) is some(room) and room.name == name }
 }
