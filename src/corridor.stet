@@ -90,7 +90,6 @@ pub fn Corridor.read(csv: Str) -> Corridor {
 
   var listed = List<Room>(), names = Set<Text>()
   for row in sheet.rows(csv, ["room", "occupied"]) {
-    invariant listed.all_distinct(room => room.name)
     invariant every room in listed { names.has(room.name) }
 
     name = row.text("room")

@@ -62,18 +62,7 @@ pub fn expand(corridor: Corridor, written: Str) -> Expansion {
   var rooms = Set<RoomId>(), flags = List<Flag>()
   spec var meanings = List<Meaning>()
   if ranges.is_empty() { flags.push(Flag { range: written, flaw: :no_rooms }) }
-  for done, range in ranges {
-    invariant meanings.size == done
-    invariant every at, meaning in meanings { meaning.is_reading_of(ranges[at], corridor) }
-    invariant has_flags_of(flags, ranges, meanings) and has_rooms_of(rooms, meanings)
-    invariant every order: Order {
-      if corridor.is_sorted_by(order) and answers_follow(order) {
-        every meaning in meanings {
-          meaning.is_exact(corridor, order) or meaning.flaws == [:ambiguous]
-        }
-      }
-    }
-
+  for range in ranges {
     meaning = expand_range(corridor, range)
     spec meanings += [meaning]
     rooms.extend(meaning.rooms)

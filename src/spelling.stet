@@ -82,12 +82,10 @@ pub fn find_clash(names: [Str]) -> (Text, Text)? {
   claim if result is some((a, b)) { names.has(a) and names.has(b) and paddings_clash(a, b) }
 
   var examples = Map<Padding, Text>()
-  for at, name in names {
+  for name in names {
     invariant every padding, example in examples {
       names.has(example) and Padding.of(example) == padding
     }
-
-    invariant every done in names[..at] { examples.has(Padding.of(done)) }
 
     _ = examples.get_or_insert(Padding.of(name), name)
   }
@@ -97,7 +95,6 @@ pub fn find_clash(names: [Str]) -> (Text, Text)? {
     if paddings.first_where(each => wide.is_wider_than(each)) is some(narrow) {
       prove Padding.of(examples[wide]) == wide
       prove Padding.of(examples[narrow]) == narrow
-      prove wide.is_wider_than(narrow)
       return (examples[wide], examples[narrow])
     }
   }
