@@ -8,6 +8,9 @@
   is enough. A hotel with separate hot and cold valves needs a valve file for each.
 - **May a repair close two valves?** The spec says "the working valve", so it may not. A repair that
   no single valve isolates is listed as not planned.
+- **Does 01-09 mean room 3A?** strverscmp puts 3A after 09, so it's left out, with no flag, since 3A
+  isn't numbered like those ends. If that valve does serve 3A, its guest gets no notice. 01-12 covers
+  3A, as 1-12 does. 05-12 covers it only because of its zero, and so is in doubt.
 
 ## Rules that must always hold
 1. The plumber never opens a live pipe: a repair's valve isn't stuck, and shuts off every room of
@@ -23,9 +26,14 @@
 
 ## Other rules
 - A name that's exactly a room's means that room, even if another differs only in its padding. But
-  4-5 has two readings if 4, 5 and 4-5 are all rooms. Capitals matter, so 3a isn't 3A.
+  4-5 has two readings if 4, 5 and 4-5 are all rooms. Capitals matter, so 3a isn't 3A, and a missing
+  end in the wrong case, as in 3A-3f, leaves its range in doubt.
 - A range may be written with a hyphen, an en dash or an em dash. A room's name may have dashes, as in
   B-1-B-9, but no comma or semicolon.
+- If no dash splits a range into two real rooms, the one reading that isn't in doubt is used. If there
+  are several, the range is in doubt.
+- Padding is compared within one range, among its ends and rooms, and only between names that have
+  their numbers, letters and dashes in the same places. So 01 clashes with 3, but not with 3A or B1.
 - Overlaps are judged on the real rooms that tags expand to. A stuck or doubtful valve still makes
   one that it overlaps untrusted.
 - A stuck valve is stuck open, so it stays in the map and feeds those below it. Neither of two valves

@@ -40,30 +40,61 @@ one further upstream. A repair whose rooms are in doubt isn't planned.
 |-|-|-|
 | Two valves overlap without nesting | 101-103 and 103-104 | Yes, both |
 | An end isn't a room | 209-219, when the last is 218 | No |
-| … and isn't written like the nearest room in the range | 201-2018, or 3A-F | Yes |
-| Zero padding is inconsistent | 01-12, when the rooms are 1 to 12 | No |
-| … and decides whether a room is covered | 1-12, when one room is 03 | Yes |
+| … and isn't written like the nearest room in the range | 201-2018, 3A-F or 3A-3f | Yes |
+| Zero padding is inconsistent | 01-12, when the rooms are 1 to 12, or just one is 3 | No |
+| … and decides whether a room is covered | 1-12, when one room is 03, or 05-12, when one is 3A | Yes |
 | A range is backwards, covers nothing, or has two readings | 218-201 | Yes |
 
 The exit code is 1 if `map` finds a problem or `plan` leaves a repair unplanned, and the report is
 still complete. It's 2 for bad input, 3 if output was lost, and otherwise 0.
 
 ## What's proved
-Given the rooms that each tag and repair expands to, and which of those are in doubt:
+The proofs are about runs that finish. They don't rule out a crash.
+
+### Ranges
+These assume that the C code's answers all agree with one order of names. That they do, and that it's
+`strverscmp`'s order, is only tested.
+
+- Sorting the room list loses no room, repeats none, and keeps each one's occupancy.
+- A tag covers exactly the real rooms between the ends of its ranges. The exception is a range that
+  can be read in two ways with all its ends real, which is flagged as having two readings.
+- Each end that isn't a room is flagged.
+- If the padding of any two names clashes, among a range's ends and the rooms that it covers, the
+  range is flagged for its padding or for having two readings.
+- A range that covers a room only because of zero padding is in doubt.
+- If just one reading of a range has real rooms at both ends, that's the one that's used.
+
+They stop at the spelling. Cutting a tag at its commas and dashes, dropping a name's zeros, and
+whether two names' paddings clash are only tested. So are the choice of a reading when an end is
+missing, the flag for a room that padding leaves *out* of a range, the table's other flags, and that
+a good tag gets no flag.
+
+### Plans
+These start from the rooms and flags of each valve and repair. Passing those on from each file's row,
+and which flags mean doubt, are only tested.
 
 - A repair's valve isn't stuck, is trusted, and covers all of the repair's rooms. No other such valve
-  affects fewer rooms, or would spare a room that this one shuts off.
-- Exactly the pairs of valves that overlap without nesting are found, and neither is ever chosen.
-- Repairs that need the same valve share one round. A repair is left unplanned only if its rooms are
-  in doubt or no such valve exists, and otherwise it's in a round.
-- Exactly the occupied rooms that lose water get a notice. Each gets one, in the room list's sorted
-  order, with exactly the rounds that affect it.
+  affects fewer rooms, or would spare a room that this one shuts off. A tie goes to the valve with the
+  fewest flags, and then to the first listed.
+- Exactly the pairs of valves that overlap without nesting are found, and neither is ever chosen. A
+  map counts as having problems exactly when there's such a pair or a flag.
+- Repairs that need the same valve share one round, and no two rounds shut off the same rooms. A
+  repair is left unplanned only if its rooms are in doubt or no such valve exists. Each repair is
+  listed once, in a round or as unplanned.
+- Rounds go by the first room that loses water, and then the smaller goes first.
+- Exactly the occupied rooms that lose water get a notice. Each gets one, in corridor order, with
+  exactly the rounds that affect it, once each and in order.
 - A valve's feeder is the smallest trusted valve that covers its rooms and more.
 
 ## What's only tested
-Reading the files, the C code and its sorting, expanding and flagging ranges, which flags mean doubt,
-ties between valves, the order of rounds, and all of the printing. Printed plans are compared with a
-separate, slow model on generated hotels. A hotel with 10,000 rooms, 11,000 valves and 10,000 repairs
-takes about 0.2 s.
+Besides what's named above: reading the files, all of the printing, and the exit codes.
 
-Nothing can check that a tag matches the real pipes.
+- All that `map` and `plan` print, and their exit codes, are compared with a separate, slow model on
+  generated hotels of up to seven rooms, named like 9, 09, 3A, B-9 or 2-10 (src/model.tests).
+- A range's rooms, missing ends, padding flag and doubt are compared with a second model, on hotels
+  that mix letters, dashes and zeros (src/range_model.tests). It has its own statement of
+  `strverscmp`'s order, which is also compared with the C code's on short names.
+- A hotel with 10,000 rooms, 11,000 valves and 10,000 repairs takes about 0.2 s.
+
+That no name with a zero byte reaches C is checked at run time, on every call. Nothing can check that
+a tag matches the real pipes.
