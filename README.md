@@ -41,7 +41,7 @@ one further upstream. A repair whose rooms are in doubt isn't planned.
 | Two valves overlap without nesting | 101-103 and 103-104 | Yes, both |
 | An end isn't a room | 209-219, when the last is 218 | No |
 | … and isn't written like the nearest room in the range | 201-2018, 3A-F or 3A-3f | Yes |
-| Zero padding is inconsistent | 01-12, when the rooms are 1 to 12, or just one is 3 | No |
+| Zero padding is inconsistent | 01-12, when the rooms are 1 to 12, or are 01, 02, 3 and 12 | No |
 | … and decides whether a room is covered | 1-12, when one room is 03, or 05-12, when one is 3A | Yes |
 | A range is backwards, covers nothing, or has two readings | 218-201 | Yes |
 

@@ -22,7 +22,11 @@ pub fn read_repairs(csv: Str, corridor: Corridor) -> List<Repair> {
 }
 
 // Whether we know which rooms have to be dry.
-pub fn Repair.is_located(self) -> Bool { not @rooms.is_empty() and ranges.is_plain(@flags) }
+pub fn Repair.is_located(self) -> Bool {
+  claim result == (@rooms.size > 0 and every flag in @flags { not ranges.leaves_doubt(flag.flaw) })
+
+  not @rooms.is_empty() and ranges.is_plain(@flags)
+}
 
 fn Repair.valve(self, plumbing: Plumbing) -> ValveId? {
   claim (result is not none)
