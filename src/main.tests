@@ -157,6 +157,30 @@ test "a repair isn't planned if padding or a dash leaves its rooms in doubt" wit
   })
 }
 
+test "a tag for a missing room with a dash doesn't cast doubt on other valves" with scenarios {
+  with_sample(() => {
+    write_file("rooms", "room,occupied\n1-1,y\n1-2,y\n2-1,y\n2-2,y\n")
+    write_file("valves", "valve,rooms,stuck\nMain,1-1-2-2,n\nRiser,1-1;2-1,n\nBath,2-3,n\n")
+    write_file("repairs", "repair,rooms\nTap,1-1\n")
+    expected = """
+      Work rounds
+        Round 1: close Riser
+          Water off: 1-1, 2-1 (2 rooms)
+          Repair in 1-1: Tap
+
+      Notices
+        Room 1-1: Your water will be off for repairs during round 1.
+        Room 2-1: Your water will be off for repairs during round 1.
+
+      Tag problems
+        Bath: "2-3" names 2-3, which isn't a room
+        Bath: "2-3" covers no rooms
+
+      """
+    expect run_command("plan rooms valves repairs") == CommandResult { stdout: expected }
+  })
+}
+
 fn refusal(message: Str) -> CommandResult {
   CommandResult { exit_code: 2, stderr: "shutoff: {message}\n" }
 }

@@ -74,6 +74,20 @@ test "a range of dashed names is still found when both of its ends are missing" 
   }
 }
 
+test "a missing room with a dash isn't taken for a range" {
+  expect expanded(each("B-1 B-9", "5 A B-1"), "B-5")
+    == Outcome { rooms: "", flaws: [:missing_end("B-5"), :no_rooms] }
+  expect expanded("2-1 2-2 3-1 100", "2-3")
+    == Outcome { rooms: "", flaws: [:missing_end("2-3"), :no_rooms] }
+  expect expanded("1-01 1-02", "1-2").flaws
+    == [:missing_end("1-2"), :no_rooms, :uneven_padding("1-2", "1-02")]
+}
+
+test "a suite named like a range doesn't hide a range that has a real end" {
+  expect expanded("201-202 214 218", "214-2018")
+    == Outcome { rooms: "214 218", flaws: [:missing_end("2018"), :unlike_end("2018", "218")] }
+}
+
 test "a range with a missing end is ambiguous only if two readings make sense" {
   // This may be 1 to 2-3, or 1-2 to 3.
   expect expanded("1 1-3 2-2 3", "1-2-3").flaws == [:missing_end("2-3"), :ambiguous]
