@@ -276,3 +276,31 @@ test "ranges such as 05-12 match the model in every small hotel" {
     Name { number: 12 },
   ])
 }
+
+// A dot sorts just where a dash does, but can't be taken for a range's.
+fn dotted(name: Str) -> Text { name.replace("-", ".") }
+
+// Tries every single room and every range, in every hotel that's made from these names.
+fn check_dashes_as_dots(names: [Text]) {
+  var hotels: List<List<Text>> = [[]]
+  for name in names { hotels.append(hotels.map(rooms => rooms + [name])) }
+  tags = names.map(name => List.filled(1, name))
+    + names.flat_map(first => names.map(last => List.filled(1, first) + [last]))
+  for rooms in hotels.filter(each => not each.is_empty()) {
+    listed = rooms.join(" ")
+    for ends in tags {
+      tag = ends.join("-")
+      found = expanded(listed, tag)
+      expected = expanded(dotted(listed), ends.map(end => dotted(end)).join("-"))
+      expect (listed, tag, dotted(found.rooms), dotted("{found.flaws}"))
+        == (listed, tag, expected.rooms, "{expected.flaws}")
+    }
+  }
+}
+
+test "a dash in the rooms' names means no more than a dot would" {
+  check_dashes_as_dots(["1-2", "1-02", "2-1", "2-3", "2-10", "3-2"])
+  check_dashes_as_dots(["B-1", "B-05", "B-5", "B-10", "C-2"])
+  check_dashes_as_dots(["1-A", "1-C", "2-A", "10-B"])
+  check_dashes_as_dots(["1-2-3", "1-3-1", "2-1-2", "2-1-10"])
+}
