@@ -31,7 +31,9 @@
 - A range may be written with a hyphen, an en dash or an em dash. A room's name may have dashes, as in
   B-1-B-9, but no comma or semicolon.
 - If no dash splits a range into two real rooms, the one reading that isn't in doubt is used. If there
-  are several, the range is in doubt.
+  are several, the range is in doubt. If there's none, a tag that's named like the real rooms, as 2-3
+  is like 2-1, is a missing room and covers nothing, unless it splits into two like names of which
+  one is real.
 - Padding is compared within one range, among its ends and rooms, and only between names that have
   their numbers, letters and dashes in the same places. So 01 clashes with 3, but not with 3A or B1.
 - Overlaps are judged on the real rooms that tags expand to. A stuck or doubtful valve still makes

@@ -15,6 +15,7 @@ pub type Corridor {
   ids: Map<Text, RoomId>,
   as_written: List<Entry>,  // Both lists are sorted by name.
   unpadded: List<Entry>,
+  patterns: Set<Text>,
 }
   claim @as_written.size == @rooms.size and @unpadded.size == @rooms.size
   claim every id, entry in @as_written { entry.room == id and entry.name == @rooms[id].name }
@@ -78,6 +79,7 @@ pub fn Corridor.new(listed: [Room]) -> Corridor {
     ids: Map.of(as_written, entry => (entry.name, entry.room)),
     as_written,
     unpadded: version_order.sorted_by_name(unpadded, entry => entry.name),
+    patterns: Set.of(rooms.map(room => spelling.pattern(room.name))),
   }
 }
 
@@ -110,6 +112,9 @@ pub fn Corridor.find(self, name: Str) -> RoomId? {
 
   @ids.get(name)
 }
+
+// Whether the name fits the numbering of some real room, as B-5 does if there's a B-12.
+pub fn Corridor.has_room_like(self, name: Str) -> Bool { @patterns.has(spelling.pattern(name)) }
 
 // Returns the rooms from `first` to `last`, neither of which has to exist.
 pub fn Corridor.between(self, first: Str, last: Str) -> List<RoomId> {

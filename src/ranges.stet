@@ -174,12 +174,23 @@ fn likeliest(corridor: Corridor, range: Str, meanings: [Meaning]) -> Meaning {
   match plain {
     [only] => only
     [first, ..] => Meaning { ..first, flaws: first.flaws + [:ambiguous] }
-    [] => meanings.max_by(meaning => {
-      ends = meaning.ends
-      is_split_evenly = ends.first != range and spelling.are_alike(ends.first, ends.last)
-      (is_split_evenly, ends.real_count(corridor))
-    }) else panic("a range has a reading")
+    [] => meanings.max_by(meaning => meaning.ends.likelihood(range, corridor))
+      else panic("a range has a reading")
   }
+}
+
+// Ranks readings that are all in doubt. The choice still matters, since the rooms of a doubtful tag
+// can overlap a good one's. Where rooms are named like 2-1, 2-3 is a missing room, and not floor 2.
+fn Ends.likelihood(self, range: Str, corridor: Corridor) -> (Bool, Bool, Bool, Int) {
+  is_one_room = @first == range
+  is_split_evenly = not is_one_room and spelling.are_alike(@first, @last)
+  real_count = @real_count(corridor)
+  (
+    is_split_evenly and real_count > 0,
+    is_one_room and corridor.has_room_like(range),
+    is_split_evenly,
+    real_count,
+  )
 }
 
 fn end_flaws(corridor: Corridor, ends: Ends, covered: [RoomId]) -> List<Flaw> {

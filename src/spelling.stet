@@ -24,7 +24,7 @@ pub fn form(name: Str) -> Text {
 }
 
 // Like `form`, but in lower case and with one 0 for a whole number, so 3B and 12f have one pattern.
-fn pattern(name: Str) -> Text {
+pub fn pattern(name: Str) -> Text {
   var shape = ""
   for char in name.chars {
     if not (char.is_digit() and shape.ends_with("0")) { shape.push_char(kind(char).lower_ascii()) }
