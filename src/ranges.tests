@@ -117,6 +117,17 @@ test "uneven padding is flagged among the rooms inside a range" {
   expect expanded("01 3 10 12", "10-12") == Outcome { rooms: "10 12" }
 }
 
+test "uneven padding is flagged when the rooms' letters aren't English" {
+  expect expanded("01Б 3Г 05Д 12Ж", "01Б-12Ж").flaws == [:uneven_padding("01Б", "3Г")]
+  expect expanded("01Б 3Г 05Д 12Ж", "01Б-05Д").flaws == [:misplaced("3Г")]
+  expect expanded("01A 3Ö 05A", "01A-05A").flaws == [:misplaced("3Ö")]
+}
+
+test "a letter from another alphabet, which may look the same, can't stretch a trusted range" {
+  end = "3\u{421}"  // This is the Cyrillic letter that looks like C.
+  expect expanded("3A 3C 3H", "3A-{end}").flaws == [:missing_end(end), :unlike_end(end, "3H")]
+}
+
 test "a room that padding leaves out of a range, or brings into it, is named" {
   expect expanded("1 2 03 4", "1-4") == Outcome { rooms: "1 2 4", flaws: [:misplaced("03")] }
   expect expanded("1 05 12", "05-12") == Outcome { rooms: "05 1 12", flaws: [:misplaced("1")] }
