@@ -14,3 +14,12 @@ test "paddings clash when no one width explains both" {
     expect not paddings_clash(a, b) and not paddings_clash(b, a)
   }
 }
+
+test "a letter of any alphabet stands where an English one could" {
+  for code in 0..=0x10FFFF {
+    letter = Char.of(u32(code)) else continue
+    if not unicode.is_letter(letter) { continue }
+    expect are_alike("3{letter}", "12A") and not are_alike("3{letter}", "12")
+    expect paddings_clash("3{letter}", "01A") and paddings_clash("{letter}-01", "B-3")
+  }
+}
