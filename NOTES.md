@@ -27,7 +27,8 @@
 ## Other rules
 - A name that's exactly a room's means that room, even if another differs only in its padding. But
   4-5 has two readings if 4, 5 and 4-5 are all rooms. Capitals matter, so 3a isn't 3A, and a missing
-  end in the wrong case, as in 3A-3f, leaves its range in doubt.
+  end in the wrong case, as in 3A-3f, leaves its range in doubt. So does a missing end with a letter
+  outside A to Z, unless the nearest room has the same one.
 - A range may be written with a hyphen, an en dash or an em dash. A room's name may have dashes, as in
   B-1-B-9, but no comma or semicolon.
 - If no dash splits a range into two real rooms, the one reading that isn't in doubt is used. If there
@@ -36,6 +37,7 @@
   one is real.
 - Padding is compared within one range, among its ends and rooms, and only between names that have
   their numbers, letters and dashes in the same places. So 01 clashes with 3, but not with 3A or B1.
+  The letters may be of any alphabet.
 - Overlaps are judged on the real rooms that tags expand to. A stuck or doubtful valve still makes
   one that it overlaps untrusted.
 - A stuck valve is stuck open, so it stays in the map and feeds those below it. Neither of two valves

@@ -16,18 +16,21 @@ pub fn unpadded(name: Str) -> Text {
   kept
 }
 
-// Turns each digit into 0 and each letter into A or a, so 3B has the form of 04F, but not of 3f.
+// Turns each digit into 0 and each English letter into A or a, so 3B has the form of 04F, but not
+// of 3f. Other letters are kept, since É and the Cyrillic С sort after Z, far from their
+// look-alikes.
 pub fn form(name: Str) -> Text {
   var shape = ""
   for char in unpadded(name).chars { shape.push_char(kind(char)) }
   shape
 }
 
-// Like `form`, but in lower case and with one 0 for a whole number, so 3B and 12f have one pattern.
+// Turns each whole number into 0 and each letter into a, so 3B, 12f and 5Ж have one pattern.
 pub fn pattern(name: Str) -> Text {
   var shape = ""
   for char in name.chars {
-    if not (char.is_digit() and shape.ends_with("0")) { shape.push_char(kind(char).lower_ascii()) }
+    if char.is_digit() and shape.ends_with("0") { continue }
+    shape.push_char(if unicode.is_letter(char) { 'a' } else { kind(char) })
   }
 
   shape
