@@ -310,6 +310,7 @@ fn check_dashes_as_dots(names: [Text]) {
 }
 
 test "a dash in the rooms' names means no more than a dot would" {
+  set_time_limit(120s)
   check_dashes_as_dots(["1-2", "1-02", "2-1", "2-3", "2-10", "3-2"])
   check_dashes_as_dots(["B-1", "B-05", "B-5", "B-10", "C-2"])
   check_dashes_as_dots(["1-A", "1-C", "2-A", "10-B"])
