@@ -181,6 +181,30 @@ test "a tag for a missing room with a dash doesn't cast doubt on other valves" w
   })
 }
 
+test "a round names the rooms that only zero padding keeps from a notice" with scenarios {
+  with_sample(() => {
+    write_file("rooms", "room,occupied\n01,y\n3A,y\n3B,y\n09,n\n")
+    write_file("valves", "valve,rooms,stuck\nWing,01-09,n\n")
+    write_file("repairs", "repair,rooms\nTap,01\n")
+    expected = """
+      Work rounds
+        Round 1: close Wing
+          Water off: 01, 09 (2 rooms)
+          Check the tag: "01-09" leaves out 3A, 3B only because of zero padding
+          Repair in 01: Tap
+
+      Notices
+        Room 01: Your water will be off for repairs during round 1.
+
+      Tag problems
+        Wing: "01-09" leaves out 3A, 3B only because of zero padding
+
+      """
+    expect run_command("plan rooms valves repairs") == CommandResult { stdout: expected }
+    expect run_command("map rooms valves").exit_code == 1
+  })
+}
+
 fn refusal(message: Str) -> CommandResult {
   CommandResult { exit_code: 2, stderr: "shutoff: {message}\n" }
 }
