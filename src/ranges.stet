@@ -8,7 +8,8 @@ pub type Flaw =
   | missing_end(Text)
   | unlike_end(end: Text, nearest: Text)  // A missing end looks like a slip, as in 201-2018.
   | uneven_padding(Text, Text)
-  | misplaced(room: Text)  // Zero padding decides whether this room is in the range.
+  | misplaced(room: Text)        // Zero padding decides whether this room is in the range.
+  | left_out(rooms: List<Text>)  // It leaves these out, but they may be numbered apart.
   | backwards
   | no_rooms
   | ambiguous  // The rooms' own names have dashes, and the range can be read in several ways.
@@ -19,6 +20,7 @@ pub table leaves_doubt(flaw: Flaw) -> Bool {
   :unlike_end(_, _)     => true
   :uneven_padding(_, _) => false
   :misplaced(_)         => true
+  :left_out(_)          => false
   :backwards            => true
   :no_rooms             => true
   :ambiguous            => true
@@ -220,6 +222,7 @@ fn padding_flaws(corridor: Corridor, ends: Ends, covered: [RoomId]) -> List<Flaw
   claim every order: Order {
     if corridor.is_sorted_by(order) and answers_follow(order) {
       doubts_strays(result, ends, covered, corridor, order)
+        and flags_omissions(result, ends, covered, corridor, order)
     }
   }
 
@@ -294,11 +297,13 @@ spec fn Meaning.is_reading_of(self, range: Str, corridor: Corridor) -> Bool {
     and (flags_clashes(@flaws, @ends, @rooms, corridor) or @flaws.has(:ambiguous))
 }
 
-// It has exactly the real rooms that sort between its ends, and it's in doubt if one is a stray.
+// It has exactly the real rooms that sort between its ends, and it's flagged if padding matters.
 spec fn Meaning.is_exact(self, corridor: Corridor, order: Order) -> Bool {
-  doubts_strays(@flaws, @ends, @rooms, corridor, order) and every id: RoomId {
-    @rooms.has(id) == corridor.is_between(id, @ends.first, @ends.last, order)
-  }
+  doubts_strays(@flaws, @ends, @rooms, corridor, order)
+    and flags_omissions(@flaws, @ends, @rooms, corridor, order)
+    and every id: RoomId {
+      @rooms.has(id) == corridor.is_between(id, @ends.first, @ends.last, order)
+    }
 }
 
 // A valve is never trusted to shut off a room that only zero padding puts in its range.
@@ -311,6 +316,24 @@ spec fn doubts_strays(
 ) -> Bool {
   (any flaw in flaws { leaves_doubt(flaw) }) or every id in covered {
     corridor.is_between_unpadded(id, ends.first, ends.last, order)
+  }
+}
+
+// No guest misses a notice because of zero padding, unless the range is in doubt or a flag names
+// the room. A single room isn't a range, so 02 may leave out a room 2.
+spec fn flags_omissions(
+  flaws: [Flaw],
+  ends: Ends,
+  covered: [RoomId],
+  corridor: Corridor,
+  order: Order,
+) -> Bool {
+  ends.first == ends.last or (any flaw in flaws { leaves_doubt(flaw) }) or every id: RoomId {
+    if corridor.is_between_unpadded(id, ends.first, ends.last, order) and not covered.has(id) {
+      any flaw in flaws {
+        flaw is :left_out(names) and names.has(corridor.rooms[id].name)
+      }
+    }
   }
 }
 

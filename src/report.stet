@@ -150,6 +150,7 @@ fn flag_text(flag: Flag) -> Text {
     :unlike_end(end, nearest) => "may be a slip, since {end} is unlike its nearest room, {nearest}"
     :uneven_padding(a, b) => "has inconsistent zero padding: {a} and {b}"
     :misplaced(room) => "has inconsistent zero padding, which decides whether it covers {room}"
+    :left_out(rooms) => "leaves out {rooms.join(", ")} only because of zero padding"
     :backwards => "runs backwards"
     :no_rooms => "covers no rooms"
     :ambiguous => "can be read in more than one way"
