@@ -8,9 +8,9 @@
   is enough. A hotel with separate hot and cold valves needs a valve file for each.
 - **May a repair close two valves?** The spec says "the working valve", so it may not. A repair that
   no single valve isolates is listed as not planned.
-- **Does 01-09 mean room 3A?** strverscmp puts 3A after 09, so it's left out, with no flag, since 3A
-  isn't numbered like those ends. If that valve does serve 3A, its guest gets no notice. 01-12 covers
-  3A, as 1-12 does. 05-12 covers it only because of its zero, and so is in doubt.
+- **Does 01-09 mean room 3A?** strverscmp puts 3A after 09, so it's left out and gets no notice. A
+  flag names it, but the valve is still used, since 3A may be on the third floor. Distrusting the
+  valve would be safer for that guest, but would waste a good one such as 001-018.
 
 ## Rules that must always hold
 1. The plumber never opens a live pipe: a repair's valve isn't stuck, and shuts off every room of

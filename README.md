@@ -43,6 +43,7 @@ one further upstream. A repair whose rooms are in doubt isn't planned.
 | … and isn't written like the nearest room in the range | 201-2018, 3A-F or 3A-3f | Yes |
 | Zero padding is inconsistent | 01-12, when the rooms are 1 to 12, or are 01, 02, 3 and 12 | No |
 | … and decides whether a room is covered | 1-12, when one room is 03, or 05-12, when one is 3A | Yes |
+| … but only leaves out unpadded rooms that are unlike its ends | 01-09, when one room is 3A | No |
 | A range is backwards, covers nothing, or has two readings | 218-201 | Yes |
 
 The exit code is 1 if `map` finds a problem or `plan` leaves a repair unplanned, and the report is
@@ -62,12 +63,13 @@ These assume that the C code's answers all agree with one order of names. That t
 - If the padding of any two names clashes, among a range's ends and the rooms that it covers, the
   range is flagged for its padding or for having two readings.
 - A range that covers a room only because of zero padding is in doubt.
+- If a range with two different ends leaves a room out only because of zero padding, it's in doubt or
+  a flag names that room.
 - If just one reading of a range has real rooms at both ends, that's the one that's used.
 
 They stop at the spelling. Cutting a tag at its commas and dashes, dropping a name's zeros, and
 whether two names' paddings clash are only tested. So are the choice of a reading when an end is
-missing, the flag for a room that padding leaves *out* of a range, the table's other flags, and that
-a good tag gets no flag.
+missing, the table's other flags, and that a good tag gets no flag.
 
 ### Plans
 These start from the rooms and flags of each valve and repair. Passing those on from each file's row,

@@ -61,6 +61,7 @@ pub data Verdict {
   rooms: List<Text>,
   missing_ends: List<Text>,
   has_uneven_padding: Bool,
+  left_out: List<Text>,
   is_in_doubt: Bool,
 }
 
@@ -71,11 +72,10 @@ pub fn judge(rooms: [Name], first: Name, last: Name) -> Verdict {
   ends: List<Name> = if first.key() == last.key() { [first] } else { [first, last] }
   missing = ends.filter(end => not rooms.any(room => room.key() == end.key()))
 
-  padding_decides = rooms.any(room => {
-    is_meant = first.unpadded_key() <= room.unpadded_key() <= last.unpadded_key()
-    if covered.has(room) { return not is_meant }
-    is_meant and (room.has_zero() or ends.any(end => end.shares_numbering(room)))
-  })
+  meant = rooms.filter(room => first.unpadded_key() <= room.unpadded_key() <= last.unpadded_key())
+  left_out = meant.filter(room => not covered.has(room)).sorted_by(room => room.key())
+  padding_decides = covered.any(room => not meant.has(room))
+    or left_out.any(room => room.has_zero() or ends.any(end => end.shares_numbering(room)))
 
   names = ends + covered
   is_mixed =
@@ -85,6 +85,7 @@ pub fn judge(rooms: [Name], first: Name, last: Name) -> Verdict {
     rooms: covered.map(room => room.written()),
     missing_ends: missing.map(end => end.written()),
     has_uneven_padding: padding_decides or is_mixed or has_twin,
+    left_out: if padding_decides { [] } else { left_out.map(room => room.written()) },
     is_in_doubt: padding_decides
       or covered.is_empty()
       or not first.is_written_like(covered[0])

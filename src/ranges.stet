@@ -9,7 +9,7 @@ pub type Flaw =
   | unlike_end(end: Text, nearest: Text)  // A missing end looks like a slip, as in 201-2018.
   | uneven_padding(Text, Text)
   | misplaced(room: Text)        // Zero padding decides whether this room is in the range.
-  | left_out(rooms: List<Text>)  // It leaves these out, but they may be numbered apart.
+  | left_out(rooms: List<Text>)  // Padding leaves these out, but they're unlike the ends.
   | backwards
   | no_rooms
   | ambiguous  // The rooms' own names have dashes, and the range can be read in several ways.
@@ -217,7 +217,7 @@ fn end_flaws(corridor: Corridor, ends: Ends, covered: [RoomId]) -> List<Flaw> {
 }
 
 fn padding_flaws(corridor: Corridor, ends: Ends, covered: [RoomId]) -> List<Flaw> {
-  claim every flaw in result { flaw is :uneven_padding(_, _) | :misplaced(_) }
+  claim every flaw in result { flaw is :uneven_padding(_, _) | :misplaced(_) | :left_out(_) }
   claim flags_clashes(result, ends, covered, corridor)
   claim every order: Order {
     if corridor.is_sorted_by(order) and answers_follow(order) {
@@ -238,10 +238,20 @@ fn padding_flaws(corridor: Corridor, ends: Ends, covered: [RoomId]) -> List<Flaw
   }
 
   // If a single room is missing, its twin has been named above.
-  is_missing_room = ends.first == ends.last and covered.is_empty()
-  if not is_missing_room and first_misplaced(corridor, ends, covered) is some(room) {
-    flaws.push(:misplaced(corridor.rooms[room].name))
-  }
+  if ends.first == ends.last and covered.is_empty() { return flaws }
+
+  // strverscmp puts 03 before 1, so 1-12 leaves out a room that its writer surely meant, and 05-12
+  // takes in 3A. It's less clear that 01-09 means 3A, which may be on the third floor.
+  disputed = disputed_rooms(corridor, ends, covered)
+  written = Set.of(covered)
+  misplaced = disputed.first_where(room => {
+    name = corridor.rooms[room].name
+    written.has(room)
+      or spelling.unpadded(name) != name
+      or ends.names().any(end => spelling.are_alike(end, name))
+  })
+
+  if misplaced is some(room) { return flaws + [:misplaced(corridor.rooms[room].name)] }
 
   // The rooms inside may still clash, with each other or with an end, as 3 does in 01-12.
   if flaws.is_empty() {
@@ -249,30 +259,32 @@ fn padding_flaws(corridor: Corridor, ends: Ends, covered: [RoomId]) -> List<Flaw
     if spelling.find_clash(names) is some((a, b)) { flaws.push(:uneven_padding(a, b)) }
   }
 
+  if not disputed.is_empty() {
+    flaws.push(:left_out(disputed.map(room => corridor.rooms[room].name)))
+  }
+
   flaws
 }
 
-// strverscmp puts 03 before 1, so 1-12 leaves out a room that its writer surely meant, and 05-12
-// takes in 3A. A room that's left out only counts if it's padded or is named like an end, since
-// nobody means 3A by 001-018.
-fn first_misplaced(corridor: Corridor, ends: Ends, covered: [RoomId]) -> RoomId? {
+// Returns the rooms that zero padding brings into a range or leaves out of it, in corridor order.
+fn disputed_rooms(corridor: Corridor, ends: Ends, covered: [RoomId]) -> List<RoomId> {
   claim every order: Order {
-    if result is none and corridor.is_sorted_by(order) and answers_follow(order) {
-      every id in covered {
-        corridor.is_between_unpadded(id, ends.first, ends.last, order)
+    if corridor.is_sorted_by(order) and answers_follow(order) {
+      every id: RoomId {
+        result.has(id)
+          == (covered.has(id) != corridor.is_between_unpadded(id, ends.first, ends.last, order))
       }
     }
   }
 
-  written = Set.of(covered)
-  meant = Set.of(corridor.between_unpadded(ends.first, ends.last))
-  disputed = written.difference(meant).union(meant.difference(written)).keys().sorted()
-  disputed.first_where(room => {
-    name = corridor.rooms[room].name
-    written.has(room)
-      or spelling.unpadded(name) != name
-      or ends.names().any(end => spelling.are_alike(end, name))
-  })
+  in_just_one(covered, corridor.between_unpadded(ends.first, ends.last))
+}
+
+fn in_just_one(a: [RoomId], b: [RoomId]) -> List<RoomId> {
+  claim every id: RoomId { result.has(id) == (a.has(id) != b.has(id)) }
+
+  (in_a, in_b) = (Set.of(a), Set.of(b))
+  (a.filter(id => not in_b.has(id)) + b.filter(id => not in_a.has(id))).sorted()
 }
 
 // The rest defines the words that the claims above use.

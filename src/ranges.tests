@@ -96,7 +96,7 @@ test "a range with a missing end is ambiguous only if two readings make sense" {
 
 test "padding that's consistent isn't flagged" {
   expect expanded("08 09 10 120", "09-120") == Outcome { rooms: "09 10 120" }
-  expect expanded("001 018 3A 101", "001-018") == Outcome { rooms: "001 018" }
+  expect expanded("001 018 20A 101", "001-018") == Outcome { rooms: "001 018" }
   expect expanded("3A 3B B01 B02", "3A-B02") == Outcome { rooms: "3A 3B B01 B02" }
   expect expanded("0 1 10", "0-10") == Outcome { rooms: "0 1 10" }
 }
@@ -137,6 +137,13 @@ test "a room that padding leaves out of a range, or brings into it, is named" {
   expect expanded("01 02 10 12", "1-12").flaws.has(:misplaced("01"))
   expect expanded("02 2", "02-02").flaws == [:misplaced("2")]
   expect expanded("03", "3").flaws == [:missing_end("3"), :no_rooms, :uneven_padding("3", "03")]
+}
+
+test "every room that padding leaves out is named, even if it's unlike the ends" {
+  expect expanded("001 018 3A 101", "001-018")
+    == Outcome { rooms: "001 018", flaws: [:left_out(["3A"])] }
+  expect expanded("01A 3 4 09A", "01A-09A").flaws == [:left_out(["3", "4"])]
+  expect expanded("B01 B3A B09", "B01-B09").flaws == [:left_out(["B3A"])]
 }
 
 type Number = Int where 0 <= it <= 12
@@ -218,6 +225,7 @@ fn verdict(corridor: Corridor, written: Str) -> Verdict {
       none
     }),
     has_uneven_padding: found.flags.any(flag => flag.flaw is :uneven_padding(_, _) | :misplaced(_)),
+    left_out: found.flags.flat_map(flag => if flag.flaw is :left_out(names) { names } else { [] }),
     is_in_doubt: not is_plain(found.flags),
   }
 }
