@@ -15,3 +15,12 @@ test "a room that's listed twice, or that no tag could name, is refused" {
 
   expect Corridor.read("room,occupied\n1;2,no\n") fails BadLine { line: 2, .. }
 }
+
+test "a room's name can't hide a character that would move it out of its range" {
+  unseen = each("\u{200b}", "\u{feff}", "\u{ad}", "\u{2060}")
+  name = each("{unseen}202", "2{unseen}02", "202{unseen}")
+  expect Corridor.read("room,occupied\n201,yes\n{name},yes\n203,yes\n") fails BadLine {
+    line: 3,
+    problem: "the room's name has an invisible character, so type it again",
+  }
+}
