@@ -47,4 +47,5 @@
 - Rounds go by the first room that loses water, and then the smaller goes first. A round isn't merged
   into a larger one around it, so a guest may lose water more than once.
 - A room or a valve that's listed twice is refused, and so is a blank cell or a control character in a
-  column that's read. Two repairs may have the same name.
+  column that's read, or an invisible character in the room list's names. Two repairs may have the
+  same name.

@@ -1,4 +1,5 @@
 // The hotel's real rooms, in corridor order, which is strverscmp's order of their names.
+import unicode
 import ./sheet
 import ./spelling
 import ./version_order { Order, VersionOrder, answers_follow, place }
@@ -97,6 +98,10 @@ pub fn Corridor.read(csv: Str) -> Corridor {
     name = row.text("room")
     if name.find_in(separators) is not none {
       fail row.refusal("a room's name can't have a comma or a semicolon")
+    }
+
+    if name.chars.any(char => unicode.is_default_ignorable(char)) {
+      fail row.refusal("the room's name has an invisible character, so type it again")
     }
 
     if not names.add(name) { fail row.refusal("room {name} is listed twice") }
