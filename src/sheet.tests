@@ -19,3 +19,13 @@ test "a mistake is refused with its line" {
 test "a comma outside quotes can't drop half of a cell" {
   expect names("name\n101-105,201-205\n") fails BadLine { line: 2, .. }
 }
+
+test "columns that aren't read may share a name" {
+  expect names("notes,name,{each("notes", "Notes")}\na,101,b\n") == ["101"]
+}
+
+test "a blank row is skipped, whatever its length, and even above the header" {
+  expect names("name,x,y\n1,a,b\n{each("  ", ",", ",,,")}\n2,a,b\n") == ["1", "2"]
+  expect names(",\nname,x\n1,a\n") == ["1"]
+  expect names("\n\nroom\n1\n") fails BadLine { line: 3, problem: "there's no column named name" }
+}
