@@ -29,3 +29,39 @@ test "a blank row is skipped, whatever its length, and even above the header" {
   expect names(",\nname,x\n1,a\n") == ["1"]
   expect names("\n\nroom\n1\n") fails BadLine { line: 3, problem: "there's no column named name" }
 }
+
+table Heading   | text: Str {
+  unnamed       | ""
+  notes         | "notes"
+  capital_notes | " Notes"
+  longer        | "name 2"
+}
+
+table BlankRow | text: Str {
+  empty        | ""
+  spaces       | " \u{a0}"
+  one_comma    | ","
+  many_commas  | ", ,,,,,,"
+}
+
+data Line { above: List<BlankRow>, filler: Heading }
+
+test "other columns and blank rows never change what's read" (
+  left: List<Heading>,
+  right: List<Heading>,
+  above_header: List<BlankRow>,
+  lines: List<Line>,
+) {
+  var text = above_header.map(blank => "{blank.text}\n").join("")
+  text.add(left.map(heading => "{heading.text},").join("") + "name")
+  text.add(right.map(heading => ",{heading.text}").join("") + "\n")
+  var expected = List<(Int, Text)>()
+  for at, line in lines {
+    for blank in line.above { text.add("{blank.text}\n") }
+    expected.push((text.count("\n") + 1, "{at}"))
+    text.add("{line.filler.text},".repeat(left.size) + "{at}")
+    text.add(",{line.filler.text}".repeat(right.size) + "\n")
+  }
+
+  expect rows(text, ["name"]).map(row => (row.line, row.text("name"))) == expected
+}
