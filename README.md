@@ -22,7 +22,7 @@ The sample has some bad tags on purpose. Part of its plan is:
 Each round closes one valve, which is opened again before the next round.
 
 ## The files
-They're CSV in UTF-8, with a header. Other columns are ignored.
+They're CSV in UTF-8, with a header. Other columns and blank rows are ignored.
 
 | File | Columns |
 |-|-|

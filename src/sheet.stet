@@ -13,27 +13,48 @@ pub fn rows(text: Str, columns: [Str]) -> List<Row> {
   }
 }
 
+// This doesn't use csv.named_reader, which would also judge blank rows and the other columns.
 fn read_rows(text: Str, columns: [Str]) -> List<Row> {
-  var reader = csv.named_reader(text, ',')
-  reader.rename_columns(name => unicode.trim(name).lower_ascii())
-  for column in columns {
-    if not reader.names.has(column) {
-      fail BadLine { line: 1, problem: "there's no column named {column}" }
-    }
-  }
-
+  var reader = csv.reader(text, ',')
+  header = next_filled(edit reader) else Line { number: 1, cells: [] }
+  positions = columns.map(column => header.position_of(column))
   var found = List<Row>()
-  while reader.next() {
-    if reader.row.all(cell => unicode.trim(cell).is_empty()) { continue }
-    var cells = Map<Text, Text>()
-    for column in columns {
-      cells[column] = unicode.trim(reader.get(column) else panic("the header has this column"))
+  while next_filled(edit reader) is some(line) {
+    if line.cells.size != header.cells.size {
+      fail BadLine {
+        line: line.number,
+        problem: "a row has a different number of cells than the header",
+      }
     }
 
-    found.push(Row { line: reader.line, cells })
+    var cells = Map<Text, Text>()
+    for at, column in columns { cells[column] = line.cells[positions[at]] }
+    found.push(Row { line: line.number, cells })
   }
 
   found
+}
+
+data Line { number: Int, cells: List<Text> }
+
+// Returns the next row that isn't blank, with its cells trimmed.
+fn next_filled(edit reader: csv.Reader) -> Line? {
+  while reader.next() {
+    line = Line { number: reader.line, cells: reader.row.map(cell => unicode.trim(cell)) }
+    if line.cells.any(cell => not cell.is_empty()) { return line }
+  }
+
+  none
+}
+
+fn Line.position_of(self, column: Str) -> Int {
+  names = @cells.map(cell => cell.lower_ascii())
+  if names.count(name => name == column) > 1 {
+    fail BadLine { line: @number, problem: "two columns are named {column}" }
+  }
+
+  names.find(column)
+    else fail BadLine { line: @number, problem: "there's no column named {column}" }
 }
 
 pub fn Row.refusal(self, take problem: Text) -> BadLine { BadLine { line: @line, problem } }

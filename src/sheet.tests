@@ -20,6 +20,10 @@ test "a comma outside quotes can't drop half of a cell" {
   expect names("name\n101-105,201-205\n") fails BadLine { line: 2, .. }
 }
 
+test "a row that's short of a cell is refused, since the rest may be in the wrong columns" {
+  expect names("x,name,y\n101,a\n") fails BadLine { line: 2, .. }
+}
+
 test "columns that aren't read may share a name" {
   expect names("notes,name,{each("notes", "Notes")}\na,101,b\n") == ["101"]
 }
@@ -44,13 +48,13 @@ table BlankRow | text: Str {
   many_commas  | ", ,,,,,,"
 }
 
-data Line { above: List<BlankRow>, filler: Heading }
+data DrawnRow { above: List<BlankRow>, filler: Heading }
 
 test "other columns and blank rows never change what's read" (
   left: List<Heading>,
   right: List<Heading>,
   above_header: List<BlankRow>,
-  lines: List<Line>,
+  lines: List<DrawnRow>,
 ) {
   var text = above_header.map(blank => "{blank.text}\n").join("")
   text.add(left.map(heading => "{heading.text},").join("") + "name")
