@@ -3,9 +3,17 @@
 ## Open questions
 - **Is a flagged tag still used?** The spec only says that overlapping ranges are never trusted. For
   now, a flagged valve is used if its tag still has one plain meaning, as 201-219 does in a corridor
-  that ends at 218, and its round repeats the warning. It isn't used if its rooms are in doubt.
+  that ends at 218, and its round repeats the warning. It isn't used if its rooms are in doubt. But a
+  slip can pass for plain: in a hotel with a room 1218, 201-2018 is trusted for floors 2 to 12, so a
+  plumber who skips the warning could open a live pipe. Distrusting every missing end would stop that.
+- **Should a room that a tag just misses be reported?** 201-218 leaves out 218A, 3A-3F leaves out 3b,
+  and 201-204 leaves out a mistyped 2O3, as strverscmp says. Nothing is flagged, even if no valve
+  covers the room, so its guest gets no notice.
+- **Does a backwards tag overlap anything?** 218-209 is flagged and covers no rooms, so 201-210 is
+  still trusted. If it was meant as 209-218, neither should be.
 - **What do two valves with the same rooms mean?** They're taken to be on one pipe, so closing either
-  is enough. A hotel with separate hot and cold valves needs a valve file for each.
+  is enough. A hotel with separate hot and cold valves needs a valve file for each, or else the plan
+  closes just one of them, with no warning.
 - **May a repair close two valves?** The spec says "the working valve", so it may not. A repair that
   no single valve isolates is listed as not planned.
 - **Does 01-09 mean room 3A?** strverscmp puts 3A after 09, so it's left out and gets no notice. A

@@ -40,11 +40,14 @@ one further upstream. A repair whose rooms are in doubt isn't planned.
 |-|-|-|
 | Two valves overlap without nesting | 101-103 and 103-104 | Yes, both |
 | An end isn't a room | 209-219, when the last is 218 | No |
-| … and isn't written like the nearest room in the range | 201-2018, 3A-F or 3A-3f | Yes |
+| … and isn't written like the nearest room in the range | 201-2018, when the last is 218, or 3A-3f | Yes |
 | Zero padding is inconsistent | 01-12, when the rooms are 1 to 12, or are 01, 02, 3 and 12 | No |
 | … and decides whether a room is covered | 1-12, when one room is 03, or 05-12, when one is 3A | Yes |
 | … but only leaves out unpadded rooms that are unlike its ends | 01-09, when one room is 3A | No |
 | A range is backwards, covers nothing, or has two readings | 218-201 | Yes |
+
+A slip that's written like a real room is only flagged, as 201-2018 is in a hotel with a room 1218. So
+heed each "Check the tag" before opening a pipe.
 
 The exit code is 1 if `map` finds a problem or `plan` leaves a repair unplanned, and the report is
 still complete. It's 2 for bad input, 3 if output was lost, and otherwise 0.
@@ -96,6 +99,7 @@ Besides what's named above: reading the files, all of the printing, and the exit
 - A range's rooms, missing ends, padding flag and doubt are compared with a second model, on hotels
   that mix letters, dashes and zeros (src/range_model.tests). It has its own statement of
   `strverscmp`'s order, which is also compared with the C code's on short names.
+- In small hotels, a tag means the same whether the rooms are named like 2-1 or like 2.1.
 - A hotel with 10,000 rooms, 11,000 valves and 10,000 repairs takes about 0.2 s.
 
 That no name with a zero byte reaches C is checked at run time, on every call. Nothing can check that
