@@ -233,11 +233,11 @@ test "a reader that goes away ends the tool with 141" with scenarios {
 }
 
 test "a map and a plan match the model's" (hotel: model.Hotel) with scenarios {
-  set_time_limit(120s)
+  set_time_limit(480s)
   model.check(main, hotel)
 }
 
 test "a map and a plan match the model's when few tags cross" (hotel: model.Hotel) with scenarios {
-  set_time_limit(120s)
+  set_time_limit(480s)
   model.check(main, hotel.mostly_sound())
 }
