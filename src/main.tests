@@ -205,6 +205,82 @@ test "a round names the rooms that only zero padding keeps from a notice" with s
   })
 }
 
+test "a valve isn't closed if its tag has a missing end, however like a room that is"
+    with scenarios {
+  with_sample(() => {
+    write_file("rooms", "room,occupied\n101,y\n201,y\n202,n\n218,y\n301,y\n302,n\n1218,y\n")
+    write_file("valves", "valve,rooms,stuck\nMain,101-1218,no\n2 West,201-2018,no\n")
+    write_file("repairs", "repair,rooms\nTap,301\n")
+    expected = """
+      Work rounds
+        Round 1: close Main
+          Water off: 101 to 1218 (7 rooms)
+          Repair in 301: Tap
+
+      Notices
+        Room 101: Your water will be off for repairs during round 1.
+        Room 201: Your water will be off for repairs during round 1.
+        Room 218: Your water will be off for repairs during round 1.
+        Room 301: Your water will be off for repairs during round 1.
+        Room 1218: Your water will be off for repairs during round 1.
+
+      Tag problems
+        2 West: "201-2018" names 2018, which isn't a room
+
+      """
+    expect run_command("plan rooms valves repairs") == CommandResult { stdout: expected }
+  })
+}
+
+test "a tag with a missing end isn't trusted, but keeps its rooms" with scenarios {
+  with_sample(() => {
+    write_file("rooms", "room,occupied\n201,y\n202,y\n209,y\n210,y\n218,y\nB-1,y\nB-2,y\nB-3,y\n")
+    write_file(
+      "valves",
+      "valve,rooms,stuck\nFloor 2,201-218,n\n2 West,209-219,n\nBasement,B-1-B-9,n\n",
+    )
+    expected = """
+      Plumbing map
+        Floor 2: 201 to 218 (5 rooms)
+
+      Not trusted
+        2 West: 209 to 218 (3 rooms)
+        Basement: B-1 to B-3 (3 rooms)
+
+      Tag problems
+        2 West: "209-219" names 219, which isn't a room
+        Basement: "B-1-B-9" names B-9, which isn't a room
+
+      """
+    expect run_command("map rooms valves") == CommandResult { exit_code: 1, stdout: expected }
+  })
+}
+
+test "a repair with a missing end isn't planned" with scenarios {
+  with_sample(() => {
+    write_file("rooms", "room,occupied\n201,yes\n202,no\n203,yes\n209,yes\n")
+    write_file("valves", "valve,rooms,stuck\nFloor 2,201-209,no\n2 East,201-203,no\n")
+    write_file("repairs", "repair,rooms\nWall leak,203-205\nTap,202\n")
+    expected = """
+      Work rounds
+        Round 1: close 2 East
+          Water off: 201 to 203 (3 rooms)
+          Repair in 202: Tap
+
+      Not planned
+        Wall leak: its rooms are in doubt
+          "203-205" names 205, which isn't a room
+
+      Notices
+        Room 201: Your water will be off for repairs during round 1.
+        Room 203: Your water will be off for repairs during round 1.
+
+      """
+    expect run_command("plan rooms valves repairs")
+      == CommandResult { exit_code: 1, stdout: expected }
+  })
+}
+
 fn refusal(message: Str) -> CommandResult {
   CommandResult { exit_code: 2, stderr: "shutoff: {message}\n" }
 }
