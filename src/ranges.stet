@@ -50,6 +50,13 @@ pub fn expand(corridor: Corridor, written: Str) -> Expansion {
 
   claim has_flags_of(result.flags, ranges_in(written), result.meanings)
 
+  // A tag is in doubt unless each of its ranges is a real room, or runs between two of them.
+  claim if is_plain(result.flags) {
+    every meaning in result.meanings {
+      corridor.has_room(meaning.ends.first) and corridor.has_room(meaning.ends.last)
+    }
+  }
+
   // The tag covers exactly the real rooms between the ends of its ranges.
   claim has_rooms_of(result.rooms, result.meanings)
   claim every order: Order {

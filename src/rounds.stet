@@ -53,6 +53,11 @@ spec fn goes_before(a: Set<RoomId>, b: Set<RoomId>) -> Bool {
   }
 }
 
+// This doesn't ask `leaves_doubt`, so that a slip in that table can't make it true.
+spec fn has_only_real_ends(flags: [Flag]) -> Bool {
+  every flag in flags { flag.flaw is not :missing_end(_) }
+}
+
 pub fn schedule(plumbing: Plumbing, repairs: [Repair]) -> Schedule {
   // A round has exactly the repairs that need its valve, and no valve is closed for nothing.
   claim every round in result.rounds {
@@ -78,6 +83,12 @@ pub fn schedule(plumbing: Plumbing, repairs: [Repair]) -> Schedule {
     every id in round.repairs {
       isolates(plumbing.valves[round.valve], repairs[id].rooms, plumbing.valves)
     }
+  }
+
+  // No round relies on a tag or a repair that names a room that doesn't exist.
+  claim every round in result.rounds {
+    has_only_real_ends(plumbing.valves[round.valve].flags)
+      and every id in round.repairs { has_only_real_ends(repairs[id].flags) }
   }
 
   // No repair is forgotten.
