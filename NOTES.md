@@ -1,11 +1,6 @@
 # Notes
 
 ## Open questions
-- **Is a flagged tag still used?** The spec only says that overlapping ranges are never trusted. For
-  now, a flagged valve is used if its tag still has one plain meaning, as 201-219 does in a corridor
-  that ends at 218, and its round repeats the warning. It isn't used if its rooms are in doubt. But a
-  slip can pass for plain: in a hotel with a room 1218, 201-2018 is trusted for floors 2 to 12, so a
-  plumber who skips the warning could open a live pipe. Distrusting every missing end would stop that.
 - **Should a room that a tag just misses be reported?** 201-218 leaves out 218A, 3A-3F leaves out 3b,
   and 201-204 leaves out a mistyped 2O3, as strverscmp says. Nothing is flagged, even if no valve
   covers the room, so its guest gets no notice.
@@ -31,18 +26,21 @@
 6. A range means the real rooms between its ends in strverscmp's order, and a missing end or
    inconsistent zero padding is always flagged.
 7. Rounds and notices come in corridor order.
+8. A valve whose tag names a room that doesn't exist is never closed, and a repair that names one is
+   never planned.
 
 ## Other rules
 - A name that's exactly a room's means that room, even if another differs only in its padding. But
   4-5 has two readings if 4, 5 and 4-5 are all rooms. Capitals matter, so 3a isn't 3A, and a missing
-  end in the wrong case, as in 3A-3f, leaves its range in doubt. So does a missing end with a letter
-  outside A to Z, unless the nearest room has the same one.
+  end in the wrong case, as in 3A-3f, is also flagged as a likely slip. So is a missing end with a
+  letter outside A to Z, unless the nearest room has the same one.
 - A range may be written with a hyphen, an en dash or an em dash. A room's name may have dashes, as in
   B-1-B-9, but no comma or semicolon.
-- If no dash splits a range into two real rooms, the one reading that isn't in doubt is used. If there
-  are several, the range is in doubt. If there's none, a tag that's named like the real rooms, as 2-3
-  is like 2-1, is a missing room and covers nothing, unless it splits into two like names of which
-  one is real.
+- If no dash splits a range into two real rooms, it's in doubt, but is still shown with rooms and
+  judged for overlaps. They come from the reading whose only cause for doubt is a missing end. If there
+  are several, the first is used, with a flag. If there's none, a tag that's named like the real rooms,
+  as 2-3 is like 2-1, is a missing room and covers nothing, unless it splits into two like names of
+  which one is real.
 - Padding is compared within one range, among its ends and rooms, and only between names that have
   their numbers, letters and dashes in the same places. So 01 clashes with 3, but not with 3A or B1.
   The letters may be of any alphabet.

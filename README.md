@@ -12,12 +12,19 @@ Keep the folder main.foreign beside the program. It has the C code, which runs i
 
 The sample has some bad tags on purpose. Part of its plan is:
 
-    Round 4: close 2 West
-      Water off: 209 to 218 (3 rooms)
-      Check the tag: "209-219" names 219, which isn't a room
+    Round 3: close Floor 2
+      Water off: 201 to 218 (6 rooms)
       Repair in 210: Running toilet
+      Repair in 202: Shower mixer
+      Repair in 203, 209: Leak in the party wall
 
-    Room 209: Your water will be off for repairs during rounds 3 and 4.
+    Room 209: Your water will be off for repairs during round 3.
+
+    2 West: "209-219" names 219, which isn't a room
+
+2 West isn't trusted, so the toilet in 210 takes the whole floor's water. When a tag names a room that
+doesn't exist, find out where the valve's pipe really ends, and put that room in the file, as in
+209-218. Do the same for a repair.
 
 Each round closes one valve, which is opened again before the next round.
 
@@ -39,15 +46,14 @@ one further upstream. A repair whose rooms are in doubt isn't planned.
 | Problem | Example | In doubt? |
 |-|-|-|
 | Two valves overlap without nesting | 101-103 and 103-104 | Yes, both |
-| An end isn't a room | 209-219, when the last is 218 | No |
+| An end, or a single room, isn't a real room | 209-219, when the last is 218 | Yes |
 | … and isn't written like the nearest room in the range | 201-2018, when the last is 218, or 3A-3f | Yes |
-| Zero padding is inconsistent | 01-12, when the rooms are 1 to 12, or are 01, 02, 3 and 12 | No |
+| Zero padding is inconsistent | 01-12, when the rooms are 01, 02, 3 and 12 | No |
 | … and decides whether a room is covered | 1-12, when one room is 03, or 05-12, when one is 3A | Yes |
 | … but only leaves out unpadded rooms that are unlike its ends | 01-09, when one room is 3A | No |
 | A range is backwards, covers nothing, or has two readings | 218-201 | Yes |
 
-A slip that's written like a real room is only flagged, as 201-2018 is in a hotel with a room 1218. So
-heed each "Check the tag" before opening a pipe.
+A round repeats the flags that leave no doubt, so heed each "Check the tag" before opening a pipe.
 
 The exit code is 1 if `map` finds a problem or `plan` leaves a repair unplanned, and the report is
 still complete. It's 2 for bad input, 3 if output was lost, and otherwise 0.
@@ -62,7 +68,7 @@ These assume that the C code's answers all agree with one order of names. That t
 - Sorting the room list loses no room, repeats none, and keeps each one's occupancy.
 - A tag covers exactly the real rooms between the ends of its ranges. The exception is a range that
   can be read in two ways with all its ends real, which is flagged as having two readings.
-- Each end that isn't a room is flagged.
+- Each end that isn't a room is flagged, and leaves its tag in doubt.
 - If the padding of any two names clashes, among a range's ends and the rooms that it covers, the
   range is flagged for its padding or for having two readings.
 - A range that covers a room only because of zero padding is in doubt.
@@ -75,9 +81,10 @@ whether two names' paddings clash are only tested. So are the choice of a readin
 missing, the table's other flags, and that a good tag gets no flag.
 
 ### Plans
-These start from the rooms and flags of each valve and repair. Passing those on from each file's row,
-and which flags mean doubt, are only tested.
+These start from the rooms and flags of each valve and repair. Passing those on from each file's row
+is only tested. So is which flags mean doubt, apart from those named here.
 
+- No valve that's flagged for a missing end is closed, and no such repair is planned.
 - A repair's valve isn't stuck, is trusted, and covers all of the repair's rooms. No other such valve
   affects fewer rooms, or would spare a room that this one shuts off. A tie goes to the valve with the
   fewest flags, and then to the first listed.

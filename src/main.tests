@@ -29,11 +29,11 @@ test "the sample's map" with scenarios {
           Floor 1: 101 to 104 (4 rooms)
           Floor 2: 201 to 218 (6 rooms)
             2 East (stuck): 201 to 203 (3 rooms)
-            2 West: 209 to 218 (3 rooms)
 
       Not trusted
         1 East: 101 to 103 (3 rooms)
         1 West: 103, 104 (2 rooms)
+        2 West: 209 to 218 (3 rooms)
         Annex bath: no rooms
 
       {sample_problems}
@@ -84,12 +84,9 @@ test "the sample's plan" with scenarios {
           Repair in 103: Kitchen sink
         Round 3: close Floor 2
           Water off: 201 to 218 (6 rooms)
+          Repair in 210: Running toilet
           Repair in 202: Shower mixer
           Repair in 203, 209: Leak in the party wall
-        Round 4: close 2 West
-          Water off: 209 to 218 (3 rooms)
-          Check the tag: "209-219" names 219, which isn't a room
-          Repair in 210: Running toilet
 
       Notices
         Room 3A: Your water will be off for repairs during round 1.
@@ -100,8 +97,8 @@ test "the sample's plan" with scenarios {
         Room 104: Your water will be off for repairs during round 2.
         Room 201: Your water will be off for repairs during round 3.
         Room 202: Your water will be off for repairs during round 3.
-        Room 209: Your water will be off for repairs during rounds 3 and 4.
-        Room 218: Your water will be off for repairs during rounds 3 and 4.
+        Room 209: Your water will be off for repairs during round 3.
+        Room 218: Your water will be off for repairs during round 3.
 
       {sample_problems}
 
@@ -114,16 +111,17 @@ test "a repair that can't be planned is listed with the reason, and the rest go 
     with scenarios {
   with_sample(() => {
     write_file("valves", "valve,rooms,stuck\nMain,3A-218,yes\nBath,101,no\n")
-    write_file("repairs", "repair,rooms\nTap,202\nSink,100-101\nPipe,104-101\n")
+    write_file("repairs", "repair,rooms\nTap,202\nSink,100-101\nPipe,104-101\nShower,101\n")
     expected = """
       Work rounds
         Round 1: close Bath
           Water off: 101 (1 room)
-          Repair in 101: Sink
-            Check the rooms: "100-101" names 100, which isn't a room
+          Repair in 101: Shower
 
       Not planned
         Tap: no working, trusted valve shuts off 202
+        Sink: its rooms are in doubt
+          "100-101" names 100, which isn't a room
         Pipe: its rooms are in doubt
           "104-101" runs backwards
 
@@ -202,6 +200,30 @@ test "a round names the rooms that only zero padding keeps from a notice" with s
       """
     expect run_command("plan rooms valves repairs") == CommandResult { stdout: expected }
     expect run_command("map rooms valves").exit_code == 1
+  })
+}
+
+test "a round repeats the flags of a tag and a repair that aren't in doubt" with scenarios {
+  with_sample(() => {
+    write_file("rooms", "room,occupied\n01,y\n2,n\n")
+    write_file("valves", "valve,rooms,stuck\nWing,01-2,n\n")
+    write_file("repairs", "repair,rooms\nLeak,01-2\n")
+    expected = """
+      Work rounds
+        Round 1: close Wing
+          Water off: 01, 2 (2 rooms)
+          Check the tag: "01-2" has inconsistent zero padding: 01 and 2
+          Repair in 01, 2: Leak
+            Check the rooms: "01-2" has inconsistent zero padding: 01 and 2
+
+      Notices
+        Room 01: Your water will be off for repairs during round 1.
+
+      Tag problems
+        Wing: "01-2" has inconsistent zero padding: 01 and 2
+
+      """
+    expect run_command("plan rooms valves repairs") == CommandResult { stdout: expected }
   })
 }
 

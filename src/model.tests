@@ -48,13 +48,8 @@ fn Hotel.covered(self, spans: [Span]) -> List<Int> {
 // An end is like a room if it has as many digits.
 fn is_like(end: Int, room: Int) -> Bool { (end < 10) == (room < 10) }
 
-// A range is in doubt if it's empty, or an end is unlike the room nearest to it.
-fn Hotel.is_plain(self, span: Span) -> Bool {
-  rooms = @covered([span])
-  not rooms.is_empty()
-    and is_like(span.low(), rooms[0])
-    and is_like(span.high(), rooms[rooms.size - 1])
-}
+// A range is in doubt if an end isn't a room.
+fn Hotel.is_plain(self, span: Span) -> Bool { @rooms().has(span.a) and @rooms().has(span.b) }
 
 fn Hotel.flags(self, spans: [Span]) -> List<Text> {
   gap = @gap else return []
@@ -95,7 +90,7 @@ fn Hotel.valve_for(self, repair: Span, trusted: [Int]) -> Int? {
   trusted
     .filter(valve => not @tags[valve].is_stuck)
     .filter(valve => @covered([repair]).all(room => @dry(valve).has(room)))
-    .min_by(valve => (@dry(valve).size, @flags(@tags[valve].spans()).size))
+    .min_by(valve => @dry(valve).size)
 }
 
 // Three or more neighbors are shortened to their ends.
@@ -154,11 +149,10 @@ fn Hotel.expected_plan(self) -> CommandResult {
   for round, valve in closed {
     work.push("Round {round + 1}: close v{valve}")
     work.push("  Water off: {@counted(valve)}")
-    for flag in @flags(@tags[valve].spans()) { work.push("  Check the tag: {flag}") }
     for at, repair in @repairs {
-      if choices[at] != valve { continue }
-      work.push("  Repair in {@listed(@covered([repair]))}: r{at}")
-      for flag in @flags([repair]) { work.push("    Check the rooms: {flag}") }
+      if choices[at] == valve {
+        work.push("  Repair in {@listed(@covered([repair]))}: r{at}")
+      }
     }
   }
 
@@ -204,7 +198,7 @@ fn Hotel.notices(self, closed: [Int]) -> List<Text> {
 fn Hotel.feeder(self, valve: Int, trusted: [Int]) -> Int? {
   trusted
     .filter(other => @shared(valve, other) == @dry(valve) and @dry(other) != @dry(valve))
-    .min_by(other => (@dry(other).size, @flags(@tags[other].spans()).size))
+    .min_by(other => @dry(other).size)
 }
 
 fn Hotel.valve_line(self, valve: Int) -> Text {

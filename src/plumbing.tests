@@ -23,8 +23,9 @@ test "both sides of an overlap are distrusted, even if one is stuck" {
   expect found.trusted_names() == ["main", "inner"]
 }
 
-test "a flagged tag is distrusted only if its rooms are in doubt" {
-  expect plumbing(["a,0-4,no", "b,9-5,no", "c,5-99,no", "d,1;12,no"]).trusted_names() == ["a"]
+test "a tag that's backwards or has a missing end is distrusted" {
+  expect plumbing(["a,0-4,no", "b,9-5,no", "c,5-99,no", "d,1;12,no", "e,1-4,no"]).trusted_names()
+    == ["e"]
 }
 
 test "padding and dashes leave a tag in doubt only if they could change its rooms" {
@@ -65,7 +66,10 @@ test "stuck and untrusted valves are skipped" {
 }
 
 test "of equal valves, one with a clean tag is preferred, and then the first listed" {
-  expect plumbing(["a,0-4,no", "b,1-4,no", "c,1-4,no"]).choice([2]) == "b"
+  corridor = Corridor.new(["01", "2", "3"].map(name => Room { name, is_occupied: true }))
+  tags = "valve,rooms,stuck\na,01-3,no\nb,01;2-3,no\nc,01;2-3,no\nbath,3,no\n"
+  found = Plumbing.read(tags, corridor)
+  expect found.is_trusted(0) and found.choice([2]) == "b" and found.name(found.feeder(3)) == "b"
 }
 
 test "a valve is fed by the smallest trusted one around it, even if that's stuck" {

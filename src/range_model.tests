@@ -62,6 +62,7 @@ pub data Verdict {
   missing_ends: List<Text>,
   has_uneven_padding: Bool,
   left_out: List<Text>,
+  makes_sense: Bool,  // Nothing but a missing end casts doubt on it.
   is_in_doubt: Bool,
 }
 
@@ -81,14 +82,16 @@ pub fn judge(rooms: [Name], first: Name, last: Name) -> Verdict {
   is_mixed =
     names.any(a => a.has_zero() and names.any(b => b.has_one_digit() and a.shares_numbering(b)))
   has_twin = missing.any(end => rooms.any(room => room.unpadded_key() == end.unpadded_key()))
+  makes_sense = not padding_decides
+    and not covered.is_empty()
+    and first.is_written_like(covered[0])
+    and last.is_written_like(covered[covered.size - 1])
   Verdict {
     rooms: covered.map(room => room.written()),
     missing_ends: missing.map(end => end.written()),
     has_uneven_padding: padding_decides or is_mixed or has_twin,
     left_out: if padding_decides { [] } else { left_out.map(room => room.written()) },
-    is_in_doubt: padding_decides
-      or covered.is_empty()
-      or not first.is_written_like(covered[0])
-      or not last.is_written_like(covered[covered.size - 1]),
+    makes_sense,
+    is_in_doubt: not makes_sense or not missing.is_empty(),
   }
 }

@@ -16,7 +16,7 @@ pub type Flaw =
 
 // After the other flaws, a range still has one plain meaning.
 pub table leaves_doubt(flaw: Flaw) -> Bool {
-  :missing_end(_)       => false
+  :missing_end(_)       => true
   :unlike_end(_, _)     => true
   :uneven_padding(_, _) => false
   :misplaced(_)         => true
@@ -25,6 +25,9 @@ pub table leaves_doubt(flaw: Flaw) -> Bool {
   :no_rooms             => true
   :ambiguous            => true
 }
+
+// A missing end leaves a range in doubt, but doesn't count against one way of reading its dashes.
+fn spoils_reading(flaw: Flaw) -> Bool { leaves_doubt(flaw) and flaw is not :missing_end(_) }
 
 pub data Flag { range: Text, flaw: Flaw }
 
@@ -179,8 +182,8 @@ fn likeliest(corridor: Corridor, range: Str, meanings: [Meaning]) -> Meaning {
       and (result.flaws == meaning.flaws or result.flaws == meaning.flaws + [:ambiguous])
   }
 
-  plain = meanings.filter(meaning => not meaning.flaws.any(flaw => leaves_doubt(flaw)))
-  match plain {
+  sensible = meanings.filter(meaning => not meaning.flaws.any(flaw => spoils_reading(flaw)))
+  match sensible {
     [only] => only
     [first, ..] => Meaning { ..first, flaws: first.flaws + [:ambiguous] }
     [] => meanings.max_by(meaning => meaning.ends.likelihood(range, corridor))
@@ -188,7 +191,7 @@ fn likeliest(corridor: Corridor, range: Str, meanings: [Meaning]) -> Meaning {
   }
 }
 
-// Ranks readings that are all in doubt. The choice still matters, since the rooms of a doubtful tag
+// Ranks readings that are all spoiled. The choice still matters, since the rooms of a doubtful tag
 // can overlap a good one's. Where rooms are named like 2-1, 2-3 is a missing room, and not floor 2.
 fn Ends.likelihood(self, range: Str, corridor: Corridor) -> (Bool, Bool, Bool, Int) {
   is_one_room = @first == range
@@ -333,7 +336,7 @@ spec fn doubts_strays(
   corridor: Corridor,
   order: Order,
 ) -> Bool {
-  (any flaw in flaws { leaves_doubt(flaw) }) or every id in covered {
+  (any flaw in flaws { spoils_reading(flaw) }) or every id in covered {
     corridor.is_between_unpadded(id, ends.first, ends.last, order)
   }
 }
@@ -347,7 +350,7 @@ spec fn flags_omissions(
   corridor: Corridor,
   order: Order,
 ) -> Bool {
-  ends.first == ends.last or (any flaw in flaws { leaves_doubt(flaw) }) or every id: RoomId {
+  ends.first == ends.last or (any flaw in flaws { spoils_reading(flaw) }) or every id: RoomId {
     if corridor.is_between_unpadded(id, ends.first, ends.last, order) and not covered.has(id) {
       any flaw in flaws {
         flaw is :left_out(names) and names.has(corridor.rooms[id].name)

@@ -152,14 +152,14 @@ data Padded { number: Number, width: Width }
 
 fn Padded.name(self) -> Text { @number.zero_pad(@width) }
 
-test "however it's padded, a range that isn't in doubt covers the numbers between its ends" (
+test "however it's padded, a range that makes sense covers the numbers between its ends" (
   rooms: List<Padded>,
   first: Padded,
   last: Padded,
 ) {
   names = Set.of(rooms.map(room => room.name())).keys().join(" ")
   outcome = expanded(names, "{first.name()}-{last.name()}")
-  if outcome.flaws.any(flaw => leaves_doubt(flaw)) { return }
+  if outcome.flaws.any(flaw => spoils_reading(flaw)) { return }
   for room in rooms {
     expect outcome.rooms.words().has(room.name()) == (first.number <= room.number <= last.number)
   }
@@ -210,9 +210,9 @@ table Fragment | text: Str {
   space        | " "
 }
 
-test "any scribble covers a room or is in doubt" (fragments: List<Fragment>) {
+test "any scribble covers a room or makes no sense" (fragments: List<Fragment>) {
   outcome = expanded("0 01 1 10 1A A-1 é1", fragments.map(fragment => fragment.text).join(""))
-  expect outcome.rooms != "" or outcome.flaws.any(flaw => leaves_doubt(flaw))
+  expect outcome.rooms != "" or outcome.flaws.any(flaw => spoils_reading(flaw))
 }
 
 fn verdict(corridor: Corridor, written: Str) -> Verdict {
@@ -226,6 +226,7 @@ fn verdict(corridor: Corridor, written: Str) -> Verdict {
     }),
     has_uneven_padding: found.flags.any(flag => flag.flaw is :uneven_padding(_, _) | :misplaced(_)),
     left_out: found.flags.flat_map(flag => if flag.flaw is :left_out(names) { names } else { [] }),
+    makes_sense: not found.flags.any(flag => spoils_reading(flag.flaw)),
     is_in_doubt: not is_plain(found.flags),
   }
 }
@@ -238,12 +239,13 @@ fn check_ranges(listed: [Name], missing: [Name]) {
     for last in rooms + missing {
       tag = "{first.written()}-{last.written()}"
       (found, expected) = (verdict(corridor, tag), range_model.judge(rooms, first, last))
-      if expected.is_in_doubt
+      if not expected.makes_sense
           and tag.count("-") > 1
           and not first.shares_numbering(last)
           and not expected.missing_ends.is_empty() {
         // No reading makes sense, and nothing shows which dash the writer meant.
-        expect (tag, found.is_in_doubt, found.missing_ends.is_empty()) == (tag, true, false)
+        expect (tag, found.makes_sense, found.is_in_doubt, found.missing_ends.is_empty())
+          == (tag, false, true, false)
       } else {
         expect (tag, found) == (tag, expected)
       }

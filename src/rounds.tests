@@ -22,6 +22,6 @@ test "rounds are in corridor order, and a small one isn't merged into the one ar
 }
 
 test "a repair with no valve, or whose rooms are in doubt, isn't planned" {
-  expect scheduled(["9", "1;12", "4-3", "0-2"])
-    == ["east: [3]", "unplanned: 0", "unplanned: 1", "unplanned: 2"]
+  expect scheduled(["9", "1;12", "4-3", "0-2", "1-2"])
+    == ["east: [4]", "unplanned: 0", "unplanned: 1", "unplanned: 2", "unplanned: 3"]
 }
