@@ -303,6 +303,31 @@ test "a repair with a missing end isn't planned" with scenarios {
   })
 }
 
+test "a backwards tag still overlaps the valves that share its rooms" with scenarios {
+  with_sample(() => {
+    write_file("rooms", "room,occupied\n201,yes\n205,no\n209,yes\n210,no\n218,yes\n")
+    write_file("valves", "valve,rooms,stuck\nMain,201-218,no\nEast,201-210,no\nWest,218-209,no\n")
+    write_file("repairs", "repair,rooms\nToilet,209\n")
+    expected = """
+      Work rounds
+        Round 1: close Main
+          Water off: 201 to 218 (5 rooms)
+          Repair in 209: Toilet
+
+      Notices
+        Room 201: Your water will be off for repairs during round 1.
+        Room 209: Your water will be off for repairs during round 1.
+        Room 218: Your water will be off for repairs during round 1.
+
+      Tag problems
+        East and West overlap without nesting: both claim 209, 210
+        West: "218-209" runs backwards
+
+      """
+    expect run_command("plan rooms valves repairs") == CommandResult { stdout: expected }
+  })
+}
+
 fn refusal(message: Str) -> CommandResult {
   CommandResult { exit_code: 2, stderr: "shutoff: {message}\n" }
 }
