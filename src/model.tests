@@ -12,6 +12,7 @@ pub type Naming = plain | padded | lettered | dashed | by_floor
 pub data Hotel {
   naming: Naming,
   gap: Number?,
+  flipped: Number?,  // Ranges that reach up to this room are written backwards.
   vacant: List<Number>,
   tags: List<Tag>,
   repairs: List<Span>,
@@ -31,7 +32,12 @@ fn Hotel.name(self, room: Int) -> Text {
   }
 }
 
-fn Hotel.written(self, span: Span) -> Text { "{@name(span.low())}-{@name(span.high())}" }
+fn Hotel.is_backwards(self, span: Span) -> Bool { span.a != span.b and @flipped == span.high() }
+
+fn Hotel.written(self, span: Span) -> Text {
+  (low, high) = (@name(span.low()), @name(span.high()))
+  if @is_backwards(span) { "{high}-{low}" } else { "{low}-{high}" }
+}
 
 fn Hotel.valves(self) -> List<Int> { List.filled_by(@tags.size, valve => valve) }
 
@@ -41,30 +47,37 @@ fn Tag.spans(self) -> List<Span> {
 
 fn Hotel.rooms(self) -> List<Int> { [7, 8, 9, 10, 11, 12, 13].filter(room => @gap != room) }
 
+fn Hotel.has_real_ends(self, span: Span) -> Bool { @rooms().has(span.a) and @rooms().has(span.b) }
+
 fn Hotel.covered(self, spans: [Span]) -> List<Int> {
-  @rooms().filter(room => spans.any(span => span.low() <= room <= span.high()))
+  usable = spans.filter(span => @has_real_ends(span) or not @is_backwards(span))
+  @rooms().filter(room => usable.any(span => span.low() <= room <= span.high()))
 }
 
 // An end is like a room if it has as many digits.
 fn is_like(end: Int, room: Int) -> Bool { (end < 10) == (room < 10) }
 
-// A range is in doubt if an end isn't a room.
-fn Hotel.is_plain(self, span: Span) -> Bool { @rooms().has(span.a) and @rooms().has(span.b) }
+// A range is in doubt if an end isn't a room, or it's backwards.
+fn Hotel.is_plain(self, span: Span) -> Bool { @has_real_ends(span) and not @is_backwards(span) }
 
 fn Hotel.flags(self, spans: [Span]) -> List<Text> {
-  gap = @gap else return []
   var lines = List<Text>()
-  for span in spans.filter(each => gap == each.a or gap == each.b) {
-    (range, end) = ("\"{@written(span)}\"", @name(gap))
-    lines.push("{range} names {end}, which isn't a room")
-    match @covered([span]).min_by(room => (room - gap).abs()) {
-      none => lines.push("{range} covers no rooms")
-      some(nearest) => if not is_like(gap, nearest) {
-        lines.push(
-          "{range} may be a slip, since {end} is unlike its nearest room, {@name(nearest)}"
-        )
+  for span in spans {
+    range = "\"{@written(span)}\""
+    if @gap is some(gap) and not @has_real_ends(span) {
+      end = @name(gap)
+      lines.push("{range} names {end}, which isn't a room")
+      match @covered([span]).min_by(room => (room - gap).abs()) {
+        none => if not @is_backwards(span) { lines.push("{range} covers no rooms") }
+        some(nearest) => if not is_like(gap, nearest) {
+          lines.push(
+            "{range} may be a slip, since {end} is unlike its nearest room, {@name(nearest)}"
+          )
+        }
       }
     }
+
+    if @is_backwards(span) { lines.push("{range} runs backwards") }
   }
 
   lines

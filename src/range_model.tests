@@ -68,6 +68,11 @@ pub data Verdict {
 
 // The rooms' names have to be distinct.
 pub fn judge(rooms: [Name], first: Name, last: Name) -> Verdict {
+  are_real = [first, last].all(end => rooms.any(room => room.key() == end.key()))
+  if are_real and first.key() > last.key() {
+    return Verdict { ..judge(rooms, last, first), makes_sense: false, is_in_doubt: true }
+  }
+
   covered =
     rooms.filter(room => first.key() <= room.key() <= last.key()).sorted_by(room => room.key())
   ends: List<Name> = if first.key() == last.key() { [first] } else { [first, last] }

@@ -2,7 +2,7 @@
 import unicode
 import ./corridor { Corridor, RoomId, separators }
 import ./spelling
-import ./version_order { Order, VersionOrder, answers_follow }
+import ./version_order { Order, VersionOrder, answers_follow, place }
 
 pub type Flaw =
   | missing_end(Text)
@@ -55,9 +55,7 @@ pub fn expand(corridor: Corridor, written: Str) -> Expansion {
 
   // A tag is in doubt unless each of its ranges is a real room, or runs between two of them.
   claim if is_plain(result.flags) {
-    every meaning in result.meanings {
-      corridor.has_room(meaning.ends.first) and corridor.has_room(meaning.ends.last)
-    }
+    every meaning in result.meanings { meaning.ends.are_real(corridor) }
   }
 
   // The tag covers exactly the real rooms between the ends of its ranges.
@@ -313,18 +311,26 @@ spec fn has_flags_of(flags: [Flag], ranges: [Str], meanings: [Meaning]) -> Bool 
   }
 }
 
+spec fn Ends.are_real(self, corridor: Corridor) -> Bool {
+  corridor.has_room(@first) and corridor.has_room(@last)
+}
+
 spec fn Meaning.is_reading_of(self, range: Str, corridor: Corridor) -> Bool {
   readings(range).has(@ends)
     and flags_missing_ends(@flaws, @ends, corridor)
     and (flags_clashes(@flaws, @ends, @rooms, corridor) or @flaws.has(:ambiguous))
 }
 
-// It has exactly the real rooms that sort between its ends, and it's flagged if padding matters.
+// It has exactly the real rooms that sort between its ends, whichever way round two real ends are
+// written. It's flagged if it's backwards, or if padding matters.
 spec fn Meaning.is_exact(self, corridor: Corridor, order: Order) -> Bool {
   doubts_strays(@flaws, @ends, @rooms, corridor, order)
     and flags_omissions(@flaws, @ends, @rooms, corridor, order)
+    and @flaws.has(:backwards) == (place(order, @ends.first) > place(order, @ends.last))
     and every id: RoomId {
-      @rooms.has(id) == corridor.is_between(id, @ends.first, @ends.last, order)
+      @rooms.has(id)
+        == (corridor.is_between(id, @ends.first, @ends.last, order)
+          or (@ends.are_real(corridor) and corridor.is_between(id, @ends.last, @ends.first, order)))
     }
 }
 

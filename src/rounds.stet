@@ -54,8 +54,8 @@ spec fn goes_before(a: Set<RoomId>, b: Set<RoomId>) -> Bool {
 }
 
 // This doesn't ask `leaves_doubt`, so that a slip in that table can't make it true.
-spec fn has_only_real_ends(flags: [Flag]) -> Bool {
-  every flag in flags { flag.flaw is not :missing_end(_) }
+spec fn has_sound_ends(flags: [Flag]) -> Bool {
+  every flag in flags { flag.flaw is not :missing_end(_) | :backwards }
 }
 
 pub fn schedule(plumbing: Plumbing, repairs: [Repair]) -> Schedule {
@@ -85,10 +85,10 @@ pub fn schedule(plumbing: Plumbing, repairs: [Repair]) -> Schedule {
     }
   }
 
-  // No round relies on a tag or a repair that names a room that doesn't exist.
+  // No round relies on a tag or a repair that's backwards, or names a room that doesn't exist.
   claim every round in result.rounds {
-    has_only_real_ends(plumbing.valves[round.valve].flags)
-      and every id in round.repairs { has_only_real_ends(repairs[id].flags) }
+    has_sound_ends(plumbing.valves[round.valve].flags)
+      and every id in round.repairs { has_sound_ends(repairs[id].flags) }
   }
 
   // No repair is forgotten.
