@@ -4,8 +4,6 @@
 - **Should a room that a tag just misses be reported?** 201-218 leaves out 218A, 3A-3F leaves out 3b,
   and 201-204 leaves out a mistyped 2O3, as strverscmp says. Nothing is flagged, even if no valve
   covers the room, so its guest gets no notice.
-- **Does a backwards tag overlap anything?** 218-209 is flagged and covers no rooms, so 201-210 is
-  still trusted. If it was meant as 209-218, neither should be.
 - **What do two valves with the same rooms mean?** They're taken to be on one pipe, so closing either
   is enough. A hotel with separate hot and cold valves needs a valve file for each, or else the plan
   closes just one of them, with no warning.
@@ -28,6 +26,7 @@
 7. Rounds and notices come in corridor order.
 8. A valve whose tag names a room that doesn't exist is never closed, and a repair that names one is
    never planned.
+9. A backwards range between two real rooms never hides an overlap.
 
 ## Other rules
 - A name that's exactly a room's means that room, even if another differs only in its padding. But
@@ -41,6 +40,8 @@
   are several, the first is used, with a flag. If there's none, a tag that's named like the real rooms,
   as 2-3 is like 2-1, is a missing room and covers nothing, unless it splits into two like names of
   which one is real.
+- A backwards range is turned round by swapping its ends, so 5-4 means 4 to 5 even if there's a room
+  4-5. Its flags quote it as it's written.
 - Padding is compared within one range, among its ends and rooms, and only between names that have
   their numbers, letters and dashes in the same places. So 01 clashes with 3, but not with 3A or B1.
   The letters may be of any alphabet.

@@ -53,6 +53,9 @@ one further upstream. A repair whose rooms are in doubt isn't planned.
 | … but only leaves out unpadded rooms that are unlike its ends | 01-09, when one room is 3A | No |
 | A range is backwards, covers nothing, or has two readings | 218-201 | Yes |
 
+A tag that's in doubt still has rooms, which count for overlaps. 218-209 has those of 209-218, but a
+backwards range with a missing end, such as 201-18, has none.
+
 A round repeats the flags that leave no doubt, so heed each "Check the tag" before opening a pipe.
 
 The exit code is 1 if `map` finds a problem or `plan` leaves a repair unplanned, and the report is
@@ -66,8 +69,10 @@ These assume that the C code's answers all agree with one order of names. That t
 `strverscmp`'s order, is only tested.
 
 - Sorting the room list loses no room, repeats none, and keeps each one's occupancy.
-- A tag covers exactly the real rooms between the ends of its ranges. The exception is a range that
-  can be read in two ways with all its ends real, which is flagged as having two readings.
+- A tag covers exactly the real rooms between the ends of its ranges, even if two real ends are
+  written backwards. A backwards range is flagged, and covers nothing if an end is missing. The
+  exception is a range that can be read in two ways with all its ends real, which is flagged as having
+  two readings.
 - Each end that isn't a room is flagged, and leaves its tag in doubt.
 - If the padding of any two names clashes, among a range's ends and the rooms that it covers, the
   range is flagged for its padding or for having two readings.
@@ -84,7 +89,8 @@ missing, the table's other flags, and that a good tag gets no flag.
 These start from the rooms and flags of each valve and repair. Passing those on from each file's row
 is only tested. So is which flags mean doubt, apart from those named here.
 
-- No valve that's flagged for a missing end is closed, and no such repair is planned.
+- No valve that's flagged for a missing end or for running backwards is closed, and no such repair is
+  planned.
 - A repair's valve isn't stuck, is trusted, and covers all of the repair's rooms. No other such valve
   affects fewer rooms, or would spare a room that this one shuts off. A tie goes to the valve with the
   fewest flags, and then to the first listed.

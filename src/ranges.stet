@@ -119,8 +119,14 @@ fn Meaning.of(corridor: Corridor, ends: Ends) -> Meaning {
     if corridor.is_sorted_by(order) and answers_follow(order) { result.is_exact(corridor, order) }
   }
 
-  rooms = corridor.between(ends.first, ends.last)
-  flaws = end_flaws(corridor, ends, rooms) + padding_flaws(corridor, ends, rooms)
+  // Two real ends show which rooms were meant, even if they're the wrong way round.
+  is_reversed = corridor.find(ends.first) is some(first)
+    and corridor.find(ends.last) is some(last)
+    and first > last
+  meant = if is_reversed { Ends { first: ends.last, last: ends.first } } else { ends }
+  rooms = corridor.between(meant.first, meant.last)
+  var flaws = end_flaws(corridor, meant, rooms) + padding_flaws(corridor, meant, rooms)
+  if is_reversed { flaws.push(:backwards) }
   Meaning { ends, rooms, flaws }
 }
 

@@ -44,9 +44,18 @@ test "a small letter, which sorts after every capital, can't stretch a trusted r
     == Outcome { rooms: "3A 3F 3H", flaws: [:missing_end("3f"), :unlike_end("3f", "3H")] }
 }
 
+test "a backwards range between real rooms has its forward rooms and flags, and then its own" {
+  expect expanded(hotel, "218-201") == Outcome { rooms: "201 202 212 214 218", flaws: [:backwards] }
+  expect expanded("01 02 3", "3-01")
+    == Outcome { rooms: "01 02 3", flaws: [:uneven_padding("01", "3"), :backwards] }
+  expect expanded("1 2 03 4", "4-1")
+    == Outcome { rooms: "1 2 4", flaws: [:misplaced("03"), :backwards] }
+  expect expanded("B-1 B-2 B-10", "B-10-B-2") == Outcome { rooms: "B-2 B-10", flaws: [:backwards] }
+  expect expanded("4 5 4-5", "5-4") == Outcome { rooms: "4 4-5 5", flaws: [:backwards] }
+}
+
 test "a range that covers nothing is flagged" {
-  expect expanded(hotel, "218-201") == Outcome { rooms: "", flaws: [:backwards] }
-  expect expanded(hotel, "201-18").flaws == [:missing_end("18"), :backwards]
+  expect expanded(hotel, "201-18") == Outcome { rooms: "", flaws: [:missing_end("18"), :backwards] }
   expect expanded(hotel, "401-409").flaws == [:missing_end("401"), :missing_end("409"), :no_rooms]
   expect expanded(hotel, "201, 213")
     == Outcome { rooms: "201", flaws: [:missing_end("213"), :no_rooms] }
@@ -188,8 +197,10 @@ test "padding is flagged unless one width explains a range's ends and the rooms 
 
 fn check_padding(rooms: [Padded], first: Padded, last: Padded) {
   outcome = expanded(rooms.map(room => room.name()).join(" "), "{first.name()}-{last.name()}")
+  is_reversed = rooms.has(first) and rooms.has(last) and first.number > last.number
+  (low, high) = if is_reversed { (last, first) } else { (first, last) }
   inside = rooms.filter(room => {
-    first.number <= room.number <= last.number or outcome.rooms.words().has(room.name())
+    low.number <= room.number <= high.number or outcome.rooms.words().has(room.name())
   })
 
   twins =
