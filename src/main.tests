@@ -328,6 +328,74 @@ test "a backwards tag still overlaps the valves that share its rooms" with scena
   })
 }
 
+test "a room that no tag covers is a problem for the map" with scenarios {
+  with_sample(() => {
+    write_file("rooms", "room,occupied\n201,yes\n202,yes\n2O3,yes\n204,yes\n")
+    write_file("valves", "valve,rooms,stuck\n2 West,201-204,no\n")
+    expected = """
+      Plumbing map
+        2 West: 201 to 204 (3 rooms)
+
+      Tag problems
+        No tag covers 2O3
+
+      """
+    expect run_command("map rooms valves") == CommandResult { exit_code: 1, stdout: expected }
+  })
+}
+
+test "a plan lists the rooms that no tag covers, even vacant ones, and still exits with 0"
+    with scenarios {
+  with_sample(() => {
+    write_file("rooms", "room,occupied\n201,yes\n202,yes\n2O3,yes\n204,yes\n204A,no\n")
+    write_file("valves", "valve,rooms,stuck\n2 West,201-204,no\n")
+    write_file("repairs", "repair,rooms\nTap,202\n")
+    expected = """
+      Work rounds
+        Round 1: close 2 West
+          Water off: 201 to 204 (3 rooms)
+          Repair in 202: Tap
+
+      Notices
+        Room 201: Your water will be off for repairs during round 1.
+        Room 202: Your water will be off for repairs during round 1.
+        Room 204: Your water will be off for repairs during round 1.
+
+      Tag problems
+        No tag covers 2O3, 204A
+
+      """
+    expect run_command("plan rooms valves repairs") == CommandResult { stdout: expected }
+  })
+}
+
+test "a stuck or untrusted valve's rooms count as covered" with scenarios {
+  with_sample(() => {
+    write_file("rooms", "room,occupied\n101,y\n102,y\n103,y\n201,y\n202,y\n218,y\n301,y\n302,y\n")
+    write_file(
+      "valves",
+      "valve,rooms,stuck\nFloor 1,103-101,n\n1 East,101-102,n\nFloor 2,201-18,n\nFloor 3,301-302,y\n",
+    )
+    expected = """
+      Plumbing map
+        1 East: 101, 102 (2 rooms)
+        Floor 3 (stuck): 301, 302 (2 rooms)
+
+      Not trusted
+        Floor 1: 101 to 103 (3 rooms)
+        Floor 2: no rooms
+
+      Tag problems
+        Floor 1: "103-101" runs backwards
+        Floor 2: "201-18" names 18, which isn't a room
+        Floor 2: "201-18" runs backwards
+        No tag covers 201 to 218
+
+      """
+    expect run_command("map rooms valves") == CommandResult { exit_code: 1, stdout: expected }
+  })
+}
+
 fn refusal(message: Str) -> CommandResult {
   CommandResult { exit_code: 2, stderr: "shutoff: {message}\n" }
 }
