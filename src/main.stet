@@ -43,7 +43,7 @@ fn run(command: Command) -> Bool {
     :map(rooms, valves) => {
       (corridor, plumbing) = load_hotel(rooms, valves)
       print(report.map(corridor, plumbing))
-      not plumbing.has_problems()
+      not plumbing.has_problems(corridor)
     }
     :plan(rooms, valves, repairs_file) => {
       (corridor, plumbing) = load_hotel(rooms, valves)

@@ -139,6 +139,8 @@ fn Hotel.problems(self) -> List<Text> {
     }
   }
 
+  uncovered = @rooms().filter(room => not @valves().any(valve => @dry(valve).has(room)))
+  if not uncovered.is_empty() { lines.push("No tag covers {@listed(uncovered)}") }
   lines
 }
 

@@ -279,10 +279,15 @@ fn Plumbing.smallest(self, ids: [ValveId]) -> ValveId? {
   ids.min_by(id => (@valves[id].rooms.size, @valves[id].flags.size, id))
 }
 
-pub fn Plumbing.has_problems(self) -> Bool {
-  claim result == any valve in @valves {
-    not valve.flags.is_empty() or any other in @valves { overlap_without_nesting(valve, other) }
-  }
+spec fn is_uncovered(room: RoomId, corridor: Corridor, valves: [Valve]) -> Bool {
+  0 <= room < corridor.rooms.size and every valve in valves { not valve.rooms.has(room) }
+}
+
+pub fn Plumbing.has_problems(self, corridor: Corridor) -> Bool {
+  claim result
+    == ((any room: RoomId { is_uncovered(room, corridor, @valves) }) or any valve in @valves {
+      not valve.flags.is_empty() or any other in @valves { overlap_without_nesting(valve, other) }
+    })
 
   @valves.any(valve => not valve.flags.is_empty()) or @overlaps.any(ids => not ids.is_empty())
 }
