@@ -1,9 +1,6 @@
 # Notes
 
 ## Open questions
-- **Should a room that a tag just misses be reported?** 201-218 leaves out 218A, 3A-3F leaves out 3b,
-  and 201-204 leaves out a mistyped 2O3, as strverscmp says. Nothing is flagged, even if no valve
-  covers the room, so its guest gets no notice.
 - **What do two valves with the same rooms mean?** They're taken to be on one pipe, so closing either
   is enough. A hotel with separate hot and cold valves needs a valve file for each, or else the plan
   closes just one of them, with no warning.
@@ -27,6 +24,7 @@
 8. A valve whose tag names a room that doesn't exist is never closed, and a repair that names one is
    never planned.
 9. A backwards range between two real rooms never hides an overlap.
+10. Exactly the rooms that no tag covers are reported as such.
 
 ## Other rules
 - A name that's exactly a room's means that room, even if another differs only in its padding. But

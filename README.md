@@ -56,6 +56,10 @@ one further upstream. A repair whose rooms are in doubt isn't planned.
 A tag that's in doubt still has rooms, which count for overlaps. 218-209 has those of 209-218, but a
 backwards range with a missing end, such as 201-18, has none.
 
+The problems end with the rooms that no tag covers, as in "No tag covers 2O3", since a guest there would
+never get a notice. Look for a mistyped room or a missing valve. Vacant rooms are listed too, and a
+stuck or untrusted valve's rooms count as covered.
+
 A round repeats the flags that leave no doubt, so heed each "Check the tag" before opening a pipe.
 
 The exit code is 1 if `map` finds a problem or `plan` leaves a repair unplanned, and the report is
@@ -94,8 +98,9 @@ is only tested. So is which flags mean doubt, apart from those named here.
 - A repair's valve isn't stuck, is trusted, and covers all of the repair's rooms. No other such valve
   affects fewer rooms, or would spare a room that this one shuts off. A tie goes to the valve with the
   fewest flags, and then to the first listed.
-- Exactly the pairs of valves that overlap without nesting are found, and neither is ever chosen. A
-  map counts as having problems exactly when there's such a pair or a flag.
+- Exactly the pairs of valves that overlap without nesting are found, and neither is ever chosen.
+- Exactly the rooms that no tag covers are found. A map counts as having problems exactly when there's
+  such a room, such a pair or a flag.
 - Repairs that need the same valve share one round, and no two rounds shut off the same rooms. A
   repair is left unplanned only if its rooms are in doubt or no such valve exists. Each repair is
   listed once, in a round or as unplanned.

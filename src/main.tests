@@ -46,10 +46,11 @@ test "the sample's map" with scenarios {
 test "a map with no problems exits with 0, and shows a room that's unlike its neighbors"
     with scenarios {
   with_sample(() => {
-    write_file("rooms", "room,occupied\n1,y\n2,y\n3,y\n3A,y\n4,y\n5,y\n6,y\n")
+    write_file("rooms", "room,occupied\n1,y\n2,y\n3,y\n3A,y\n4,y\n6,y\n")
     write_file("valves", "valve,rooms,stuck\nb,6,n\na,1-4,n\n")
     expect run_command("map rooms valves")
       == CommandResult { stdout: "Plumbing map\n  a: 1 to 3, 3A, 4 (5 rooms)\n  b: 6 (1 room)\n" }
+    write_file("rooms", "room,occupied\n")
     write_file("valves", "valve,rooms,stuck\n")
     expect run_command("map rooms valves") == CommandResult { stdout: "Plumbing map\n  none\n" }
   })
@@ -196,6 +197,7 @@ test "a round names the rooms that only zero padding keeps from a notice" with s
 
       Tag problems
         Wing: "01-09" leaves out 3A, 3B only because of zero padding
+        No tag covers 3A, 3B
 
       """
     expect run_command("plan rooms valves repairs") == CommandResult { stdout: expected }

@@ -283,11 +283,31 @@ spec fn is_uncovered(room: RoomId, corridor: Corridor, valves: [Valve]) -> Bool 
   0 <= room < corridor.rooms.size and every valve in valves { not valve.rooms.has(room) }
 }
 
+// Returns the rooms that no tag covers. A stuck or untrusted valve's tag counts too.
+pub fn Plumbing.uncovered(self, corridor: Corridor) -> Set<RoomId> {
+  claim every room: RoomId { result.has(room) == is_uncovered(room, corridor, @valves) }
+
+  var rooms = Set<RoomId>()
+  for room in 0..corridor.rooms.size {
+    invariant every other: RoomId {
+      rooms.has(other) == (other < room and is_uncovered(other, corridor, @valves))
+    }
+
+    ids = listed_at(@by_room, room)
+    prove if not ids.is_empty() { ids.has(ids[0]) }
+    if ids.is_empty() { rooms.add(room) }
+  }
+
+  rooms
+}
+
 pub fn Plumbing.has_problems(self, corridor: Corridor) -> Bool {
   claim result
     == ((any room: RoomId { is_uncovered(room, corridor, @valves) }) or any valve in @valves {
       not valve.flags.is_empty() or any other in @valves { overlap_without_nesting(valve, other) }
     })
 
-  @valves.any(valve => not valve.flags.is_empty()) or @overlaps.any(ids => not ids.is_empty())
+  @valves.any(valve => not valve.flags.is_empty())
+    or @overlaps.any(ids => not ids.is_empty())
+    or not @uncovered(corridor).is_empty()
 }

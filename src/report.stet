@@ -141,6 +141,8 @@ fn tag_problems(corridor: Corridor, plumbing: Plumbing) -> List<Text> {
     }
   }
 
+  uncovered = plumbing.uncovered(corridor)
+  if not uncovered.is_empty() { lines.push("No tag covers {room_list(corridor, uncovered)}") }
   lines
 }
 
