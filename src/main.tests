@@ -398,6 +398,20 @@ test "a stuck or untrusted valve's rooms count as covered" with scenarios {
   })
 }
 
+test "a shortened list breaks where the zero padding changes" with scenarios {
+  with_sample(() => {
+    write_file("rooms", "room,occupied\n01,y\n2,y\n03,y\nB08,y\nB09,y\nB10,y\nB11,y\nB12,y\n")
+    write_file("valves", "valve,rooms,stuck\nFront,01;2;03,no\nBack,B08-B12,no\n")
+    expected = """
+      Plumbing map
+        Front: 01, 03, 2 (3 rooms)
+        Back: B08 to B12 (5 rooms)
+
+      """
+    expect run_command("map rooms valves") == CommandResult { stdout: expected }
+  })
+}
+
 fn refusal(message: Str) -> CommandResult {
   CommandResult { exit_code: 2, stderr: "shutoff: {message}\n" }
 }
