@@ -62,6 +62,9 @@ stuck or untrusted valve's rooms count as covered.
 
 A round repeats the flags that leave no doubt, so heed each "Check the tag" before opening a pipe.
 
+A list of rooms shortens three or more neighbors, as in "08 to 12". A run breaks where the names change
+their pattern or their zero padding, as in "1 to 3, 3A, 4" or "01, 03, 2".
+
 The exit code is 1 if `map` finds a problem or `plan` leaves a repair unplanned, and the report is
 still complete. It's 2 for bad input, 3 if output was lost, and otherwise 0.
 
@@ -118,6 +121,7 @@ Besides what's named above: reading the files, all of the printing, and the exit
   that mix letters, dashes and zeros (src/range_model.tests). It has its own statement of
   `strverscmp`'s order, which is also compared with the C code's on short names.
 - In small hotels, a tag means the same whether the rooms are named like 2-1 or like 2.1.
+- In small hotels of mixed padding, a shortened list reads as exactly its rooms.
 - A hotel with 10,000 rooms, 11,000 valves and 10,000 repairs takes about 0.2 s.
 
 That no name with a zero byte reaches C is checked at run time, on every call. Nothing can check that

@@ -63,7 +63,7 @@ test "uneven padding inside a range is a problem, though the valve is still trus
     write_file("valves", "valve,rooms,stuck\nMain,01-12,n\n")
     expected = """
       Plumbing map
-        Main: 01 to 12 (5 rooms)
+        Main: 01 to 04, 3, 12 (5 rooms)
 
       Tag problems
         Main: "01-12" has inconsistent zero padding: 01 and 3
