@@ -1,14 +1,9 @@
 # Notes
 
 ## Open questions
-- **What do two valves with the same rooms mean?** They're taken to be on one pipe, so closing either
-  is enough. A hotel with separate hot and cold valves needs a valve file for each, or else the plan
-  closes just one of them, with no warning.
-- **May a repair close two valves?** The spec says "the working valve", so it may not. A repair that
-  no single valve isolates is listed as not planned.
-- **Does 01-09 mean room 3A?** strverscmp puts 3A after 09, so it's left out and gets no notice. A
-  flag names it, but the valve is still used, since 3A may be on the third floor. Distrusting the
-  valve would be safer for that guest, but would waste a good one such as 001-018.
+- **Should a range with two readings count for overlaps?** If 4, 5 and 4-5 are all rooms, 4-5 is
+  flagged and covers nothing, so a valve that it may overlap is still trusted. The same goes for 5-4 if
+  there's a room 5-4, since it isn't known to be a backwards range.
 
 ## Rules that must always hold
 1. The plumber never opens a live pipe: a repair's valve isn't stuck, and shuts off every room of

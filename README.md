@@ -53,7 +53,7 @@ one further upstream. A repair whose rooms are in doubt isn't planned.
 | … but only leaves out unpadded rooms that are unlike its ends | 01-09, when one room is 3A | No |
 | A range is backwards, covers nothing, or has two readings | 218-201 | Yes |
 
-A tag that's in doubt still has rooms, which count for overlaps. 218-209 has those of 209-218, but a
+The rooms of a tag that's in doubt still count for overlaps. 218-209 has those of 209-218, but a
 backwards range with a missing end, such as 201-18, has none.
 
 The problems end with the rooms that no tag covers, as in "No tag covers 2O3", since a guest there would
@@ -67,6 +67,14 @@ their pattern or their zero padding, as in "1 to 3, 3A, 4" or "01, 03, 2".
 
 The exit code is 1 if `map` finds a problem or `plan` leaves a repair unplanned, and the report is
 still complete. It's 2 for bad input, 3 if output was lost, and otherwise 0.
+
+## Limits
+- 201-218 leaves out 218A, and nothing is flagged if another tag covers it. Write 201-218A if you mean
+  it.
+- 01-09 leaves out 3A. A flag says so, but the valve is still trusted, and 3A gets no notice for it.
+- Valves with the same rooms are taken to be on one pipe, so a plan closes just one of them. Separate
+  hot and cold lines each need their own valve file and plan.
+- A repair closes one valve. If no single valve shuts off all of its rooms, it isn't planned.
 
 ## What's proved
 The proofs are about runs that finish. They don't rule out a crash.
@@ -116,7 +124,8 @@ is only tested. So is which flags mean doubt, apart from those named here.
 Besides what's named above: reading the files, all of the printing, and the exit codes.
 
 - All that `map` and `plan` print, and their exit codes, are compared with a separate, slow model on
-  generated hotels of up to seven rooms, named like 9, 09, 3A, B-9 or 2-10 (src/model.tests).
+  generated hotels of up to seven rooms, named like 9, 09, 3A, B-9 or 2-10 (src/model.tests). Their
+  padding is even, so a round's "Check the tag" and "Check the rooms" are tested by examples.
 - A range's rooms, missing ends, padding flag and doubt are compared with a second model, on hotels
   that mix letters, dashes and zeros (src/range_model.tests). It has its own statement of
   `strverscmp`'s order, which is also compared with the C code's on short names.

@@ -21,6 +21,8 @@ test "a range covers the real rooms between its ends" {
   expect expanded(hotel, "3A-3F") == Outcome { rooms: "3A 3B 3F" }
   expect expanded(hotel, "9-201") == Outcome { rooms: "9 12 201" }
   expect expanded(hotel, "202-202") == Outcome { rooms: "202" }
+  expect expanded("201 218 218A", "201-218") == Outcome { rooms: "201 218" }
+  expect expanded("201 218 218A", "201-218A") == Outcome { rooms: "201 218 218A" }
 }
 
 test "a tag can list several ranges and rooms" {
