@@ -121,17 +121,14 @@ fn room_list(corridor: Corridor, rooms: Set<RoomId>) -> Text {
   var runs = List<List<Text>>()
   for room in rooms.keys().sorted() {
     name = corridor.rooms[room].name
-    continues = rooms.has(room - 1) and can_share_run(corridor.rooms[room - 1].name, name)
+    continues =
+      rooms.has(room - 1) and spelling.are_padded_alike(corridor.rooms[room - 1].name, name)
     if continues { runs[runs.size - 1].push(name) } else { runs.push([name]) }
   }
 
   runs
     .map(run => if run.size > 2 { "{run[0]} to {run[run.size - 1]}" } else { run.join(", ") })
     .join(", ")
-}
-
-fn can_share_run(a: Str, b: Str) -> Bool {
-  spelling.are_alike(a, b) and not spelling.paddings_clash(a, b)
 }
 
 fn tag_problems(corridor: Corridor, plumbing: Plumbing) -> List<Text> {

@@ -68,9 +68,17 @@ fn Padding.is_wider_than(self, other: Padding) -> Bool {
   }
 }
 
+fn Padding.clashes_with(self, other: Padding) -> Bool {
+  @is_wider_than(other) or other.is_wider_than(self)
+}
+
 // Whether one name pads a number to a width that the other doesn't reach, as with 01 and 9.
-pub fn paddings_clash(a: Str, b: Str) -> Bool {
-  Padding.of(a).is_wider_than(Padding.of(b)) or Padding.of(b).is_wider_than(Padding.of(a))
+pub fn paddings_clash(a: Str, b: Str) -> Bool { Padding.of(a).clashes_with(Padding.of(b)) }
+
+// Whether two names are alike and their paddings don't clash, as with 09 and 10.
+pub fn are_padded_alike(a: Str, b: Str) -> Bool {
+  (one, other) = (Padding.of(a), Padding.of(b))
+  one.pattern == other.pattern and not one.clashes_with(other)
 }
 
 // Returns two of the names whose paddings clash. Thousands of names have only a few paddings, so
