@@ -1,9 +1,7 @@
 # Notes
 
 ## Open questions
-- **Should a range with two readings count for overlaps?** If 4, 5 and 4-5 are all rooms, 4-5 is
-  flagged and covers nothing, so a valve that it may overlap is still trusted. The same goes for 5-4 if
-  there's a room 5-4, since it isn't known to be a backwards range.
+None.
 
 ## Rules that must always hold
 1. The plumber never opens a live pipe: a repair's valve isn't stuck, and shuts off every room of
@@ -20,6 +18,10 @@
    never planned.
 9. A backwards range between two real rooms never hides an overlap.
 10. Exactly the rooms that no tag covers are reported as such.
+11. Every scheduled round lies within the plumber's shifts, lasts as long as its repairs need, and
+    overlaps no other.
+12. In a schedule, no occupied room loses water at a time when it was promised water.
+13. In a schedule, a guest's notice gives exactly the minutes when that room's water is off.
 
 ## Other rules
 - A name that's exactly a room's means that room, even if another differs only in its padding. But
@@ -47,5 +49,9 @@
 - Rounds go by the first room that loses water, and then the smaller goes first. A round isn't merged
   into a larger one around it, so a guest may lose water more than once.
 - A room or a valve that's listed twice is refused, and so is a blank cell or a control character in a
-  column that's read, or an invisible character in the room list's names. Two repairs may have the
-  same name.
+  column that's read, or an invisible character in the room list's names. Only a `needs water` cell
+  may be blank. Two repairs may have the same name.
+- A cell of spans that has only separators is refused, in `needs water` as in `hours`. `minutes` is
+  written in digits alone, so +30 and 30.0 are refused.
+- A repair whose round fits nowhere keeps its padding flags under "Not planned", as rule 6 asks. They
+  come after any "Water is needed in" line.

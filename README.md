@@ -72,6 +72,8 @@ still complete. It's 2 for bad input, 3 if output was lost, and otherwise 0.
 - 201-218 leaves out 218A, and nothing is flagged if another tag covers it. Write 201-218A if you mean
   it.
 - 01-09 leaves out 3A. A flag says so, but the valve is still trusted, and 3A gets no notice for it.
+- A tag with two readings covers nothing, and so overlaps nothing. If 4, 5 and 4-5 are all rooms, 4-5
+  is flagged, but a valve that it may overlap is still trusted.
 - Valves with the same rooms are taken to be on one pipe, so a plan closes just one of them. Separate
   hot and cold lines each need their own valve file and plan.
 - A repair closes one valve. If no single valve shuts off all of its rooms, it isn't planned.
