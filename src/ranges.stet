@@ -39,9 +39,11 @@ pub type Expansion {
   meanings: ProofOnly<List<Meaning>>,  // How each range was read.
 }
 
-fn ranges_in(written: Str) -> List<Str> {
+pub fn ranges_in(written: Str) -> List<Str> {
   written.split_in(separators).map(part => unicode.trim(part)).filter(part => part != "")
 }
+
+pub fn is_dash(char: Char) -> Bool { char is '-' | '–' | '—' }
 
 pub fn expand(corridor: Corridor, written: Str) -> Expansion {
   // Each range is read at one of its dashes or as a single room. A missing end or inconsistent
@@ -99,7 +101,7 @@ fn readings(range: Str) -> List<Ends> {
 
   var found = List<Ends>()
   for (at, char) in unicode.char_indices(range) {
-    if char is not '-' | '–' | '—' { continue }
+    if not is_dash(char) { continue }
     first = unicode.trim(range[..at])
     last = unicode.trim(range[at + char.utf8_size()..])
     if first != "" and last != "" { found.push(Ends { first, last }) }

@@ -1,0 +1,77 @@
+// Reads and writes times. Minutes are counted from the start of 1970, and every day has 24 hours.
+import time { Date }
+import unicode
+import ./ranges
+import ./sheet { Row }
+import ./spans { Span }
+
+pub const minutes_per_day = 24 * 60
+
+const weekdays: [Str; 7] = ["Mon", "Tue", "Wed", "Thu", "Fri", "Sat", "Sun"]
+
+// A span with no date, in minutes from the midnight before it starts. It may end the next day.
+pub type Hours = Span where 0 <= it.start < minutes_per_day and it.end < it.start + minutes_per_day
+
+// Reads a time such as 08:30 or 8:30, as minutes from midnight.
+fn parse_time(text: Str) -> Int? {
+  (before, some(after)) = unicode.trim(text).cut(':') else return none
+  if before.size > 2 or after.size != 2 { return none }
+  hour = try before.parse_digits(10)
+  minute = try after.parse_digits(10)
+  if hour < 24 and minute < 60 { hour * 60 + minute } else { none }
+}
+
+fn parse_ends(text: Str) -> (Int, Int)? {
+  (at, dash) = try unicode.char_indices(text).first_where(((_, char)) => ranges.is_dash(char))
+  (try parse_time(text[..at]), try parse_time(text[at + dash.utf8_size()..]))
+}
+
+// Reads a cell such as "8:00-12:30; 22:00-04:00".
+pub fn read_hours(row: Row, column: Str) -> List<Hours> {
+  listed = ranges.ranges_in(row.text(column))
+  if listed.is_empty() { fail row.refusal("the {column} cell has no times") }
+  listed.map(written => {
+    (start, end) = parse_ends(written) else fail row.refusal(
+      "the {column} cell must have spans like 08:00-12:30, from 00:00 to 23:59, but it has {written}"
+    )
+
+    if start == end {
+      fail row.refusal("the {column} cell has {written}, whose ends are equal")
+    }
+
+    Span { start, end: if end < start { end + minutes_per_day } else { end } }
+  })
+}
+
+pub fn read_shifts(csv: Str) -> List<Span> {
+  sheet.rows(csv, ["date", "hours"]).flat_map(row => {
+    midnight = read_date(row).day_number() * minutes_per_day
+    read_hours(row, "hours")
+      .map(hours => Span { start: midnight + hours.start, end: midnight + hours.end })
+  })
+}
+
+fn read_date(row: Row) -> Date {
+  written = row.text("date")
+  if Date.parse(written) is some(date) and 2000 <= date.year <= 2099 { return date }
+  fail row.refusal(
+    "the date cell must be a real date from 2000 to 2099, like 2027-01-11, but it's {written}"
+  )
+}
+
+// Writes a span as in "Mon 2027-01-11 09:00 to 10:30". An end on a later date has that date too.
+pub fn span_text(span: Span) -> Text {
+  (first, last) = (day_text(span.start), day_text(span.end))
+  end = if first == last { time_text(span.end) } else { "{last} {time_text(span.end)}" }
+  "{first} {time_text(span.start)} to {end}"
+}
+
+fn day_text(minute: Int) -> Text {
+  date = Date.from_day_number(minute.floor_div(minutes_per_day))
+  "{weekdays[date.weekday() - 1]} {date}"
+}
+
+fn time_text(minute: Int) -> Text {
+  since_midnight = minute.floor_mod(minutes_per_day)
+  "{(since_midnight / 60).zero_pad(2)}:{(since_midnight % 60).zero_pad(2)}"
+}
