@@ -6,18 +6,25 @@ pub data BadLine { line: Int, problem: Text }
 
 pub type Row { line: Int, cells: Map<Text, Text> }
 
-// Leaves out rows that are wholly blank, which spreadsheets often add.
-pub fn rows(text: Str, columns: [Str]) -> List<Row> {
-  read_rows(text, columns) catch csv.ParseError(e) {
+// Leaves out rows that are wholly blank, which spreadsheets often add. An `optional` column that's
+// absent is read as blank.
+pub fn rows(text: Str, columns: [Str], optional: [Str] = []) -> List<Row> {
+  read_rows(text, columns, optional) catch csv.ParseError(e) {
     fail BadLine { line: e.line, problem: "{e.kind.message()}" }
   }
 }
 
 // This doesn't use csv.named_reader, which would also judge blank rows and the other columns.
-fn read_rows(text: Str, columns: [Str]) -> List<Row> {
+fn read_rows(text: Str, columns: [Str], optional: [Str]) -> List<Row> {
   var reader = csv.reader(text, ',')
   header = next_filled(edit reader) else Line { number: 1, cells: [] }
-  positions = columns.map(column => header.position_of(column))
+  var positions = Map<Text, Int?>()
+  for column in columns {
+    positions[column] = header.position_of(column)
+      else fail BadLine { line: header.number, problem: "there's no column named {column}" }
+  }
+
+  for column in optional { positions[column] = header.position_of(column) }
   var found = List<Row>()
   while next_filled(edit reader) is some(line) {
     if line.cells.size != header.cells.size {
@@ -28,7 +35,10 @@ fn read_rows(text: Str, columns: [Str]) -> List<Row> {
     }
 
     var cells = Map<Text, Text>()
-    for at, column in columns { cells[column] = line.cells[positions[at]] }
+    for column, position in positions {
+      cells[column] = if position is some(at) { line.cells[at] } else { "" }
+    }
+
     found.push(Row { line: line.number, cells })
   }
 
@@ -47,21 +57,26 @@ fn next_filled(edit reader: csv.Reader) -> Line? {
   none
 }
 
-fn Line.position_of(self, column: Str) -> Int {
+fn Line.position_of(self, column: Str) -> Int? {
   names = @cells.map(cell => cell.lower_ascii())
   if names.count(name => name == column) > 1 {
     fail BadLine { line: @number, problem: "two columns are named {column}" }
   }
 
   names.find(column)
-    else fail BadLine { line: @number, problem: "there's no column named {column}" }
 }
 
 pub fn Row.refusal(self, take problem: Text) -> BadLine { BadLine { line: @line, problem } }
 
+fn Row.cell(self, column: Str) -> Str {
+  @cells.get(column) else panic("the column was named when the rows were read")
+}
+
+pub fn Row.is_blank(self, column: Str) -> Bool { @cell(column).is_empty() }
+
 // Returns a cell that isn't blank, and is safe to print and to pass to C.
 pub fn Row.text(self, column: Str) -> Text {
-  cell = @cells.get(column) else panic("the column was named when the rows were read")
+  cell = @cell(column)
   if cell.is_empty() { fail @refusal("the {column} cell is blank") }
   if cell.chars.any(char => char.is_unsafe_to_print()) {
     fail @refusal("the {column} cell has a line break or another control character")

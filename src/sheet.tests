@@ -28,6 +28,14 @@ test "columns that aren't read may share a name" {
   expect names("notes,name,{each("notes", "Notes")}\na,101,b\n") == ["101"]
 }
 
+test "an optional column is blank if it's absent, and is refused if it's there twice" {
+  expect rows("name\n1\n", ["name"], optional: ["note"])[0].is_blank("note")
+  expect rows("Note,name\na,1\n ,2\n", ["name"], optional: ["note"])
+      .map(row => row.is_blank("note"))
+    == [false, true]
+  expect rows("name,note,note\n", ["name"], optional: ["note"]) fails BadLine { line: 1, .. }
+}
+
 test "a blank row is skipped, whatever its length, and even above the header" {
   expect names("name,x,y\n1,a,b\n{each("  ", ",", ",,,")}\n2,a,b\n") == ["1", "2"]
   expect names(",\nname,x\n1,a\n") == ["1"]

@@ -1,0 +1,71 @@
+// The hours when guests have been promised water, every day, and the shutoffs that those rule out.
+import ./corridor { Corridor }
+import ./sheet
+import ./spans { Span, are_apart, is_during }
+import ./times { Hours, minutes_per_day }
+
+const column = "needs water"
+
+// Returns each room's promises, in corridor order. The corridor was read from the same text.
+pub fn read(csv: Str, corridor: Corridor) -> List<List<Hours>> {
+  var by_room = List.filled(corridor.rooms.size, List<Hours>())
+  for row in sheet.rows(csv, ["room"], optional: [column]) {
+    if row.is_blank(column) { continue }
+    room = corridor.find(row.text("room")) else panic("the corridor has each row's room")
+    by_room[room] = times.read_hours(row, column)
+  }
+
+  by_room
+}
+
+// The minute, of any date, is within the hours of that day or of the day before.
+pub spec fn is_promised(minute: Int, promised: [Hours]) -> Bool {
+  any hours in promised {
+    (minute - hours.start).floor_mod(minutes_per_day) < hours.end - hours.start
+  }
+}
+
+pub spec fn keeps_promises(start: Int, length: Int, promised: [Hours]) -> Bool {
+  every minute in start..start + length { not is_promised(minute, promised) }
+}
+
+// A shutoff that has yet to be given a time.
+pub type Shutoff {
+  pub readonly minutes: Int,
+  pub readonly promised: List<Hours>,
+  // The starts that would break a promise. Every day is alike, so two days of them are enough to
+  // look a whole day ahead from any time.
+  barred: List<Span>,
+}
+  claim @minutes > 0 and are_apart(@barred)
+  claim every start in 0..2 * minutes_per_day {
+    is_during(start, @barred) != keeps_promises(start, @minutes, @promised)
+  }
+
+pub fn Shutoff.new(minutes: Int, promised: [Hours]) -> Shutoff {
+  require minutes > 0
+  claim result.minutes == minutes and result.promised == promised
+
+  // A promise may reach into the two days from the day before, and a shutoff into the day after.
+  barred = promised.flat_map(hours => [-1, 0, 1, 2].map(day => barred_by(hours, day, minutes)))
+  Shutoff { minutes, promised, barred: spans.joined(barred) }
+}
+
+fn barred_by(hours: Hours, day: Int, minutes: Int) -> Span {
+  midnight = day * minutes_per_day
+  Span { start: midnight + hours.start - minutes + 1, end: midnight + hours.end }
+}
+
+// Returns the first start, at or after `from`, that takes nobody's promised water.
+pub fn Shutoff.first_start(self, from: Int) -> Int? {
+  claim if result is some(start) { from <= start and keeps_promises(start, @minutes, @promised) }
+  claim every other: Int {
+    if from <= other and keeps_promises(other, @minutes, @promised) {
+      result is some(start) and start <= other
+    }
+  }
+
+  time = from.floor_mod(minutes_per_day)
+  wait = spans.first_outside(@barred, time) - time
+  if wait < minutes_per_day { from + wait } else { none }
+}

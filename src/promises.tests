@@ -1,0 +1,36 @@
+import ./sheet { BadLine }
+
+fn promised(csv: Str) -> List<List<Hours>> { read(csv, Corridor.read(csv)) }
+
+fn hours(start: Int, end: Int) -> Hours { Span { start: start * 60, end: end * 60 } }
+
+test "each room keeps its own promises, in whatever order the rooms are listed" {
+  expect promised("room,occupied,Needs Water\n10,y,21:00-3:00;8:00-9:00\n11,y,\n9,n,1:00-2:00\n")
+    == [[hours(1, 2)], [hours(21, 27), hours(8, 9)], []]
+  expect promised("room,occupied\n1,y\n") == [[]]
+}
+
+test "a vacant room's spans have to be valid too" {
+  expect promised("room,occupied,needs water\n1,y,\n2,n,{each("mornings", ";")}\n") fails BadLine {
+    line: 3,
+    ..,
+  }
+}
+
+test "a shutoff may touch a promise at either end" {
+  shutoff = Shutoff(60, [hours(9, 10), hours(11, 12)])
+  expect [480, 481, 600, 601].map(from => shutoff.first_start(from)) == [480, 600, 600, 720]
+}
+
+test "promises are kept across midnight, on every day" {
+  midnight = each(0, 20_829) * minutes_per_day
+  expect Shutoff(30, [hours(21, 27)]).first_start(midnight) == midnight + 3 * 60
+  expect Shutoff(61, [hours(0, 1)]).first_start(midnight + 23 * 60) == midnight + 25 * 60
+}
+
+test "a shutoff that's longer than every gap between promises never starts" {
+  expect Shutoff(23 * 60, [hours(8, 9)]).first_start(9 * 60 + 1) == 33 * 60
+  expect Shutoff(each(23 * 60 + 1, 10_000), [hours(8, 9)]).first_start(each(0, 1439)) is none
+  expect Shutoff(1, [hours(0, 12), hours(12, 24)]).first_start(0) is none
+  expect Shutoff(10_000, []).first_start(5) == 5
+}
