@@ -1,0 +1,103 @@
+// The plumber's free time, from which each shutoff takes the earliest that suits it.
+import ./promises { Shutoff, keeps_promises }
+import ./spans { Span, are_apart, is_during }
+
+pub type Outcome =
+  | booked(Span)
+  | no_time
+  | water_needed  // It would have fitted but for promises.
+
+// Returns each shutoff's outcome. The longest is booked first, and ties go in the order given.
+pub fn book_all(shutoffs: [Shutoff], shifts: [Span]) -> List<Outcome> {
+  claim result.size == shutoffs.size
+  claim every id, outcome in result {
+    if outcome is :booked(span) { is_allowed(span, shutoffs[id], shifts) }
+  }
+
+  claim never_overlap(result)
+
+  turns = List.filled_by(shutoffs.size, id => id).sorted_by(id => (-shutoffs[id].minutes, id))
+  var diary = Diary(shifts), outcomes = List.filled(shutoffs.size, Outcome.no_time)
+  for id in turns { outcomes[id] = diary.book(shutoffs[id]) }
+  outcomes
+}
+
+spec fn is_allowed(span: Span, shutoff: Shutoff, shifts: [Span]) -> Bool {
+  span.end - span.start == shutoff.minutes
+    and keeps_promises(span.start, shutoff.minutes, shutoff.promised)
+    and every minute in span.start..span.end { is_during(minute, shifts) }
+}
+
+spec fn never_overlap(outcomes: [Outcome]) -> Bool {
+  every id, outcome in outcomes {
+    every other in outcomes[..id] {
+      if outcome is :booked(a) and other is :booked(b) { a.end <= b.start or b.end <= a.start }
+    }
+  }
+}
+
+type Diary { free: List<Span> }
+  claim are_apart(@free)
+
+spec fn Diary.is_free(self, minute: Int) -> Bool { is_during(minute, @free) }
+
+spec fn Diary.has_time(self, start: Int, length: Int) -> Bool {
+  every minute in start..start + length { @is_free(minute) }
+}
+
+spec fn Diary.suits(self, start: Int, shutoff: Shutoff) -> Bool {
+  @has_time(start, shutoff.minutes) and keeps_promises(start, shutoff.minutes, shutoff.promised)
+}
+
+spec fn Outcome.takes(self, minute: Int) -> Bool {
+  self is :booked(span) and span.start <= minute < span.end
+}
+
+fn Diary.new(shifts: [Span]) -> Diary {
+  claim every minute: Int { result.is_free(minute) == is_during(minute, shifts) }
+
+  Diary { free: spans.joined(shifts) }
+}
+
+fn Diary.book(edit self, shutoff: Shutoff) -> Outcome {
+  claim if result is :booked(span) {
+    span.end - span.start == shutoff.minutes and (old self).suits(span.start, shutoff)
+  }
+
+  // It's booked if it can be, at the earliest start.
+  claim every start: Int {
+    if (old self).suits(start, shutoff) { result is :booked(span) and span.start <= start }
+  }
+
+  claim (result is :no_time) == every start: Int { not (old self).has_time(start, shutoff.minutes) }
+  claim every minute: Int {
+    @is_free(minute) == ((old self).is_free(minute) and not result.takes(minute))
+  }
+
+  var outcome = Outcome.no_time
+  for at in 0..@free.size {
+    gap = @free[at]
+    if gap.end - gap.start < shutoff.minutes { continue }
+    outcome = :water_needed
+    start = shutoff.first_start(gap.start) else break
+    span = Span { start, end: start + shutoff.minutes }
+    if span.end <= gap.end {
+      @use_up(at, span)
+      return :booked(span)
+    }
+  }
+
+  outcome
+}
+
+// Takes a span out of the gap that it's in.
+fn Diary.use_up(edit self, at: Int, span: Span) {
+  require 0 <= at < @free.size, @free[at].start <= span.start, span.end <= @free[at].end
+  claim every minute: Int {
+    @is_free(minute) == ((old self).is_free(minute) and not (span.start <= minute < span.end))
+  }
+
+  gap = @free.remove(at)
+  if span.end < gap.end { @free.insert(at, Span { start: span.end, end: gap.end }) }
+  if gap.start < span.start { @free.insert(at, Span { start: gap.start, end: span.start }) }
+}

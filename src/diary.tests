@@ -1,0 +1,30 @@
+fn span(start: Int, end: Int) -> Span { Span { start, end } }
+
+test "a shutoff is never split, and a shorter one fills an earlier gap" {
+  var diary = Diary([span(150, 200), span(0, 50), span(100, 150)])
+  expect diary.book(Shutoff(101, [])) == :no_time
+  expect diary.book(Shutoff(60, [])) == :booked(span(100, 160))
+  expect diary.book(Shutoff(50, [])) == :booked(span(0, 50))
+  expect diary.book(Shutoff(40, [])) == :booked(span(160, 200))
+  expect diary.book(Shutoff(1, [])) == :no_time
+}
+
+test "the time on both sides of a shutoff stays free" {
+  var diary = Diary([span(0, 100)])
+  expect diary.book(Shutoff(40, [span(10, 30)])) == :booked(span(30, 70))
+  expect diary.book(Shutoff(30, [])) == :booked(span(0, 30))
+  expect diary.book(Shutoff(30, [])) == :booked(span(70, 100))
+}
+
+test "promises are blamed only while there's time that they rule out" {
+  var diary = Diary([span(0, 100)])
+  awkward = Shutoff(60, [span(40, 50)])
+  expect diary.book(awkward) == :water_needed
+  expect diary.book(Shutoff(60, [])) == :booked(span(0, 60))
+  expect diary.book(awkward) == :no_time
+}
+
+test "the longest goes first, and ties go in the order given" {
+  expect book_all([10, 30, 10, 99, 10].map(minutes => Shutoff(minutes, [])), [span(0, 50)])
+    == [:booked(span(30, 40)), :booked(span(0, 30)), :booked(span(40, 50)), :no_time, :no_time]
+}
