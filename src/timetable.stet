@@ -1,0 +1,88 @@
+// Gives a plan's rounds their times.
+import ./corridor { Room, RoomId }
+import ./diary
+import ./plumbing { Plumbing }
+import ./promises { Shutoff, is_promised }
+import ./rounds { Round }
+import ./sheet
+import ./spans { Span, is_during }
+import ./times { Hours }
+
+pub type RepairMinutes = Int where 1 <= it <= 1440
+
+// What's needed besides a plan.
+pub data Timing {
+  promised: List<List<Hours>>,   // For each room, even a vacant one.
+  minutes: List<RepairMinutes>,  // For each repair.
+  shifts: List<Span>,
+}
+
+pub data Booking { round: Round, span: Span }
+
+// A round that fits nowhere. It only names rooms if it would have fitted but for promises.
+pub data Miss { round: Round, minutes: Int, water_needed_in: List<RoomId> }
+
+// Both lists are in the plan's order.
+pub data Timetable { booked: List<Booking>, missed: List<Miss> }
+
+pub fn read_minutes(csv: Str) -> List<RepairMinutes> {
+  sheet.rows(csv, ["minutes"]).map(row => {
+    written = row.text("minutes")
+    parse_minutes(written) else fail row.refusal(
+      "the minutes cell must be a whole number from 1 to 1440, but it's {written}"
+    )
+  })
+}
+
+fn parse_minutes(text: Str) -> RepairMinutes? { RepairMinutes.of(try text.parse_digits(10)) }
+
+pub fn for_rounds(rooms: [Room], plumbing: Plumbing, work: [Round], timing: Timing) -> Timetable {
+  // Every round lies within the shifts, lasts as long as its repairs need, and overlaps no other.
+  claim every booking in result.booked {
+    every minute in booking.span.start..booking.span.end { is_during(minute, timing.shifts) }
+  }
+
+  claim every booking in result.booked {
+    booking.span.end - booking.span.start == booking.round.repairs.sum(id => timing.minutes[id])
+  }
+
+  claim every at, booking in result.booked {
+    every other in result.booked[..at] {
+      other.span.end <= booking.span.start or booking.span.end <= other.span.start
+    }
+  }
+
+  // No occupied room loses water at a time when it was promised water.
+  claim every booking in result.booked {
+    every id, room in rooms {
+      if room.is_occupied and plumbing.valves[booking.round.valve].rooms.has(id) {
+        every minute in booking.span.start..booking.span.end {
+          not is_promised(minute, timing.promised[id])
+        }
+      }
+    }
+  }
+
+  guests = work.map(round => timing.promised_rooms(rooms, plumbing.valves[round.valve].rooms))
+  shutoffs = List.filled_by(work.size, at => timing.shutoff(work[at], guests[at]))
+  var booked = List<Booking>(), missed = List<Miss>()
+  for at, outcome in diary.book_all(shutoffs, timing.shifts) {
+    (round, minutes) = (work[at], shutoffs[at].minutes)
+    match outcome {
+      :booked(span) => booked.push(Booking { round, span })
+      :no_time => missed.push(Miss { round, minutes, water_needed_in: [] })
+      :water_needed => missed.push(Miss { round, minutes, water_needed_in: guests[at] })
+    }
+  }
+
+  Timetable { booked, missed }
+}
+
+// Returns the dry rooms that are occupied and have a promise.
+fn Timing.promised_rooms(self, rooms: [Room], dry: Set<RoomId>) -> List<RoomId> {
+  dry.keys().filter(id => rooms[id].is_occupied and not @promised[id].is_empty())
+}
+
+fn Timing.shutoff(self, round: Round, guests: [RoomId]) -> Shutoff {
+  Shutoff(round.repairs.sum(id => @minutes[id]), guests.flat_map(id => @promised[id]))
+}

@@ -1,0 +1,37 @@
+import ./plumbing { Valve }
+import ./sheet { BadLine }
+
+test "a repair takes a whole number of minutes, from 1 to 1440" {
+  expect read_minutes("repair,minutes\na,1\n\nb, 1440\nc,030\n") == [1, 1440, 30]
+  bad = each("0", "1441", "-5", "+30", "30.0", "an hour", "99999999999999999999", "")
+  expect read_minutes("repair,minutes\na,{bad}\n") fails BadLine { line: 2, .. }
+}
+
+// The plumber works from minute 0 to 100. Room 1 is vacant, and room 3 has no promise.
+fn one_round(dry: [RoomId], minutes: [RepairMinutes]) -> Timetable {
+  rooms = List.filled_by(4, id => Room { name: "{id}", is_occupied: id != 1 })
+  plumbing = Plumbing([Valve { name: "v", rooms: Set.of(dry), is_stuck: false, flags: [] }])
+  timing = Timing {
+    promised: [
+      [Span { start: 0, end: 20 }],
+      [Span { start: 0, end: 90 }],
+      [Span { start: 600, end: 700 }],
+      [],
+    ],
+    minutes,
+    shifts: [Span { start: 0, end: 100 }],
+  }
+
+  round = Round { valve: 0, repairs: List.filled_by(minutes.size, id => id) }
+  for_rounds(rooms, plumbing, [round], timing)
+}
+
+test "a round lasts for all of its repairs, and waits only for the guests that it leaves dry" {
+  expect one_round([0, 1], [30, 50]).booked[0].span == Span { start: 20, end: 100 }
+  expect one_round([1, 3], [30, 50]).booked[0].span == Span { start: 0, end: 80 }
+}
+
+test "a round that only promises keep out names all of its guests who have one" {
+  expect one_round([0, 1, 2, 3], [81]).missed[0].water_needed_in == [0, 2]
+  expect one_round([0, 1, 2, 3], [101]).missed[0].water_needed_in.is_empty()
+}
