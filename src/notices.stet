@@ -2,6 +2,8 @@
 import ./corridor { Room, RoomId }
 import ./plumbing { Plumbing, index_by_room, is_rising, listed_at }
 import ./rounds { Round }
+import ./spans { Span, are_apart, is_during }
+import ./timetable { Booking }
 
 // `rounds` has the positions of the rounds that leave the room dry.
 pub data Notice { room: RoomId, rounds: List<Int> }
@@ -53,5 +55,37 @@ pub fn for_rounds(rooms: [Room], plumbing: Plumbing, work: [Round]) -> List<Noti
 spec fn lists_dry_rounds(notice: Notice, work: [Round], plumbing: Plumbing) -> Bool {
   every at: Int {
     notice.rounds.has(at) == (0 <= at < work.size and is_dry(notice.room, work[at], plumbing))
+  }
+}
+
+pub data TimedNotice { room: RoomId, times: List<Span> }
+
+pub fn for_bookings(rooms: [Room], plumbing: Plumbing, booked: [Booking]) -> List<TimedNotice> {
+  // Exactly the occupied rooms that lose water get a notice, one each and in corridor order.
+  claim every id: RoomId {
+    (any notice in result { notice.room == id })
+      == is_owed_notice(id, rooms, booked.map(booking => booking.round), plumbing)
+  }
+
+  claim every at in 1..result.size { result[at - 1].room < result[at].room }
+
+  // A notice gives exactly the minutes when its room's water is off.
+  claim every notice in result {
+    every minute: Int {
+      is_during(minute, notice.times) == is_off(notice.room, minute, booked, plumbing)
+    }
+  }
+
+  claim every notice in result { are_apart(notice.times) }
+
+  for_rounds(rooms, plumbing, booked.map(booking => booking.round)).map(notice => TimedNotice {
+    room: notice.room,
+    times: spans.joined(notice.rounds.map(at => booked[at].span)),
+  })
+}
+
+spec fn is_off(room: RoomId, minute: Int, booked: [Booking], plumbing: Plumbing) -> Bool {
+  any booking in booked {
+    is_dry(room, booking.round, plumbing) and booking.span.start <= minute < booking.span.end
   }
 }
