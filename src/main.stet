@@ -1,5 +1,6 @@
 // shutoff map ROOMS VALVES
 // shutoff plan ROOMS VALVES REPAIRS
+// shutoff schedule ROOMS VALVES REPAIRS SHIFTS
 //
 // Reads the hotel's files, and prints a report. README.md describes the files and the exit codes.
 import cli
@@ -7,14 +8,19 @@ import io
 import system
 import ./corridor { Corridor }
 import ./plumbing { Plumbing }
+import ./promises
 import ./report
 import ./rounds
 import ./sheet
+import ./times
+import ./timetable { Timing }
 
 // Works out which water valves to close, and which guests to tell.
 type Command =
   | map(rooms: cli.File, valves: cli.File)  // show which valves feed which, and check their tags
   | plan(rooms: cli.File, valves: cli.File, repairs: cli.File)  // print work rounds and notices
+  // print work rounds and notices, with days and times
+  | schedule(rooms: cli.File, valves: cli.File, repairs: cli.File, shifts: cli.File)
 
 Command is cli.Cli
 
@@ -52,7 +58,30 @@ fn run(command: Command) -> Bool {
       print(report.plan(corridor, plumbing, repairs, schedule))
       schedule.unplanned.is_empty()
     }
+    :schedule(rooms, valves, repairs, shifts) => run_schedule(rooms, valves, repairs, shifts)
   }
+}
+
+fn run_schedule(
+  rooms: cli.File,
+  valves: cli.File,
+  repairs_file: cli.File,
+  shifts: cli.File,
+) -> Bool {
+  (corridor, promised) = load(rooms, text => {
+    listed = Corridor.read(text)
+    (listed, promises.read(text, listed))
+  })
+
+  plumbing = load(valves, text => Plumbing.read(text, corridor))
+  (repairs, minutes) =
+    load(repairs_file, text => (rounds.read_repairs(text, corridor), timetable.read_minutes(text)))
+  timing = Timing { promised, minutes, shifts: load(shifts, times.read_shifts) }
+
+  plan = rounds.schedule(plumbing, repairs)
+  timed = timetable.for_rounds(corridor.rooms, plumbing, plan.rounds, timing)
+  print(report.timed_plan(corridor, plumbing, repairs, plan.unplanned, timed))
+  plan.unplanned.is_empty() and timed.missed.is_empty()
 }
 
 fn main() -> u8 {

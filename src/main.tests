@@ -431,6 +431,348 @@ test "bad input is refused before anything is printed" with scenarios {
   })
 }
 
+fn with_two_floors(scene: fn()) {
+  with_sample(() => {
+    write_file("rooms", "room,occupied\n101,yes\n102,no\n201,yes\n202,yes\n203,no\n")
+    valves = """
+      valve,rooms,stuck
+      Main,101-203,no
+      Floor 1,101-102,no
+      Floor 2,201-203,no
+      Bath 201,201,no
+
+      """
+    write_file("valves", valves)
+    write_file("shifts", "date,hours\n2027-01-11,09:00-17:00\n")
+    scene()
+  })
+}
+
+fn schedule() -> CommandResult { run_command("schedule rooms valves repairs shifts") }
+
+test "the longest round goes first, and a guest's times that touch are joined" with scenarios {
+  with_two_floors(() => {
+    repairs = """
+      repair,rooms,minutes
+      Tap,101,30
+      Toilet,202,45
+      Shower,201,40
+      Sink,203,15
+
+      """
+    write_file("repairs", repairs)
+    expected = """
+      Work rounds
+        Round 1: close Floor 1
+          When: Mon 2027-01-11 10:40 to 11:10
+          Water off: 101, 102 (2 rooms)
+          Repair in 101: Tap
+        Round 2: close Bath 201
+          When: Mon 2027-01-11 10:00 to 10:40
+          Water off: 201 (1 room)
+          Repair in 201: Shower
+        Round 3: close Floor 2
+          When: Mon 2027-01-11 09:00 to 10:00
+          Water off: 201 to 203 (3 rooms)
+          Repair in 202: Toilet
+          Repair in 203: Sink
+
+      Timetable
+        Mon 2027-01-11 09:00 to 10:00: round 3, close Floor 2
+        Mon 2027-01-11 10:00 to 10:40: round 2, close Bath 201
+        Mon 2027-01-11 10:40 to 11:10: round 1, close Floor 1
+
+      Notices
+        Room 101: Your water will be off for repairs on Mon 2027-01-11 10:40 to 11:10.
+        Room 201: Your water will be off for repairs on Mon 2027-01-11 09:00 to 10:40.
+        Room 202: Your water will be off for repairs on Mon 2027-01-11 09:00 to 10:00.
+
+      """
+    expect schedule() == CommandResult { stdout: expected }
+  })
+}
+
+test "a round fits between promises, and a vacant room's restrict nothing" with scenarios {
+  with_two_floors(() => {
+    rooms = """
+      room,occupied,needs water
+      101,yes,
+      102,no,08:00-17:00
+      201,yes,
+      202,yes,"8:30 – 10:00, 11:00-13:00"
+      203,no,
+
+      """
+    write_file("rooms", rooms)
+    write_file("repairs", "repair,rooms,minutes\nShower,201,30\nSink,203,60\nTap,101,30\n")
+    write_file("shifts", "date,hours\n2027-01-11,8:00-17:00\n")
+    expected = """
+      Work rounds
+        Round 1: close Floor 1
+          When: Mon 2027-01-11 08:00 to 08:30
+          Water off: 101, 102 (2 rooms)
+          Repair in 101: Tap
+        Round 2: close Bath 201
+          When: Mon 2027-01-11 08:30 to 09:00
+          Water off: 201 (1 room)
+          Repair in 201: Shower
+        Round 3: close Floor 2
+          When: Mon 2027-01-11 10:00 to 11:00
+          Water off: 201 to 203 (3 rooms)
+          Repair in 203: Sink
+
+      Timetable
+        Mon 2027-01-11 08:00 to 08:30: round 1, close Floor 1
+        Mon 2027-01-11 08:30 to 09:00: round 2, close Bath 201
+        Mon 2027-01-11 10:00 to 11:00: round 3, close Floor 2
+
+      Notices
+        Room 101: Your water will be off for repairs on Mon 2027-01-11 08:00 to 08:30.
+        Room 201: Your water will be off for repairs on Mon 2027-01-11 08:30 to 09:00 and Mon 2027-01-11 10:00 to 11:00.
+        Room 202: Your water will be off for repairs on Mon 2027-01-11 10:00 to 11:00.
+
+      """
+    expect schedule() == CommandResult { stdout: expected }
+  })
+}
+
+test "shifts come in any order, and those that touch or overlap count as one" with scenarios {
+  with_two_floors(() => {
+    repairs = """
+      repair,rooms,minutes
+      Ceiling leak,101;201,180
+      Toilet,202,90
+      Shower,201,45
+
+      """
+    write_file("repairs", repairs)
+    shifts = """
+      date,hours
+      2028-03-01,10:30-12:00
+      2028-02-29,11:00-12:00; 13:00-15:00
+      2028-03-01,09:00-10:00; 10:00-11:00
+
+      """
+    write_file("shifts", shifts)
+    expected = """
+      Work rounds
+        Round 1: close Main
+          When: Wed 2028-03-01 09:00 to 12:00
+          Water off: 101 to 203 (5 rooms)
+          Repair in 101, 201: Ceiling leak
+        Round 2: close Bath 201
+          When: Tue 2028-02-29 11:00 to 11:45
+          Water off: 201 (1 room)
+          Repair in 201: Shower
+        Round 3: close Floor 2
+          When: Tue 2028-02-29 13:00 to 14:30
+          Water off: 201 to 203 (3 rooms)
+          Repair in 202: Toilet
+
+      Timetable
+        Tue 2028-02-29 11:00 to 11:45: round 2, close Bath 201
+        Tue 2028-02-29 13:00 to 14:30: round 3, close Floor 2
+        Wed 2028-03-01 09:00 to 12:00: round 1, close Main
+
+      Notices
+        Room 101: Your water will be off for repairs on Wed 2028-03-01 09:00 to 12:00.
+        Room 201: Your water will be off for repairs on Tue 2028-02-29 11:00 to 11:45, Tue 2028-02-29 13:00 to 14:30 and Wed 2028-03-01 09:00 to 12:00.
+        Room 202: Your water will be off for repairs on Tue 2028-02-29 13:00 to 14:30 and Wed 2028-03-01 09:00 to 12:00.
+
+      """
+    expect schedule() == CommandResult { stdout: expected }
+  })
+}
+
+test "shifts, promises, rounds and notices run across midnight" with scenarios {
+  with_two_floors(() => {
+    rooms = """
+      room,occupied,needs water
+      101,yes,21:00-03:00
+      102,no,
+      201,yes,
+      202,yes,
+      203,no,
+
+      """
+    write_file("rooms", rooms)
+    write_file("repairs", "repair,rooms,minutes\nRiser,102,150\nToilet,202,120\nShower,201,30\n")
+    write_file("shifts", "date,hours\n2027-12-31,22:00-04:00\n2028-01-01,04:00-06:00\n")
+    expected = """
+      Work rounds
+        Round 1: close Floor 1
+          When: Sat 2028-01-01 03:00 to 05:30
+          Water off: 101, 102 (2 rooms)
+          Repair in 102: Riser
+        Round 2: close Bath 201
+          When: Sat 2028-01-01 00:00 to 00:30
+          Water off: 201 (1 room)
+          Repair in 201: Shower
+        Round 3: close Floor 2
+          When: Fri 2027-12-31 22:00 to Sat 2028-01-01 00:00
+          Water off: 201 to 203 (3 rooms)
+          Repair in 202: Toilet
+
+      Timetable
+        Fri 2027-12-31 22:00 to Sat 2028-01-01 00:00: round 3, close Floor 2
+        Sat 2028-01-01 00:00 to 00:30: round 2, close Bath 201
+        Sat 2028-01-01 03:00 to 05:30: round 1, close Floor 1
+
+      Notices
+        Room 101: Your water will be off for repairs on Sat 2028-01-01 03:00 to 05:30.
+        Room 201: Your water will be off for repairs on Fri 2027-12-31 22:00 to Sat 2028-01-01 00:30.
+        Room 202: Your water will be off for repairs on Fri 2027-12-31 22:00 to Sat 2028-01-01 00:00.
+
+      """
+    expect schedule() == CommandResult { stdout: expected }
+  })
+}
+
+test "a round that fits nowhere has its repairs listed among the unplanned" with scenarios {
+  with_two_floors(() => {
+    rooms = """
+      room,occupied,needs water
+      101,yes,09:00-09:30
+      102,no,
+      201,yes,10:00-11:00
+      202,yes,18:00-19:00
+      203,no,09:00-12:00
+      301,yes,
+      302,yes,
+
+      """
+    write_file("rooms", rooms)
+    valves = """
+      valve,rooms,stuck
+      Floor 1,101-102,no
+      Floor 2,201-203,no
+      Bath 202,202,yes
+      Floor 3,301-302,no
+      3 West,302-303,no
+
+      """
+    write_file("valves", valves)
+    repairs = """
+      repair,rooms,minutes
+      Toilet,202,60
+      Wall leak,203-205,20
+      Riser,102,181
+      Sink,203,30
+      Tap,302,20
+
+      """
+    write_file("repairs", repairs)
+    write_file("shifts", "date,hours\n2027-01-11,09:00-12:00\n")
+    expected = """
+      Work rounds
+        Round 1: close Floor 3
+          When: Mon 2027-01-11 09:00 to 09:20
+          Water off: 301, 302 (2 rooms)
+          Repair in 302: Tap
+
+      Timetable
+        Mon 2027-01-11 09:00 to 09:20: round 1, close Floor 3
+
+      Not planned
+        Toilet: no free 90 minutes to close Floor 2
+          Water is needed in 201, 202
+        Wall leak: its rooms are in doubt
+          "203-205" names 205, which isn't a room
+        Riser: no free 181 minutes to close Floor 1
+        Sink: no free 90 minutes to close Floor 2
+          Water is needed in 201, 202
+
+      Notices
+        Room 301: Your water will be off for repairs on Mon 2027-01-11 09:00 to 09:20.
+        Room 302: Your water will be off for repairs on Mon 2027-01-11 09:00 to 09:20.
+
+      Tag problems
+        3 West: "302-303" names 303, which isn't a room
+
+      """
+    expect schedule() == CommandResult { exit_code: 1, stdout: expected }
+  })
+}
+
+test "with no shifts, nothing is scheduled" with scenarios {
+  with_two_floors(() => {
+    write_file("repairs", "repair,rooms,minutes\nWasher,201,1\n")
+    write_file("shifts", "date,hours\n")
+    expected = """
+      Work rounds
+        none
+
+      Not planned
+        Washer: no free 1 minute to close Bath 201
+
+      """
+    expect schedule() == CommandResult { exit_code: 1, stdout: expected }
+  })
+}
+
+test "map and plan ignore the columns that only schedule reads" with scenarios {
+  with_two_floors(() => {
+    write_file("rooms", "room,occupied,needs water\n101,yes,mornings\n102,no,\n")
+    write_file("valves", "valve,rooms,stuck\nFloor 1,101-102,no\n")
+    write_file("repairs", "repair,rooms,minutes\nTap,101,about an hour\n")
+    expected = """
+      Work rounds
+        Round 1: close Floor 1
+          Water off: 101, 102 (2 rooms)
+          Repair in 101: Tap
+
+      Notices
+        Room 101: Your water will be off for repairs during round 1.
+
+      """
+    expect run_command("plan rooms valves repairs") == CommandResult { stdout: expected }
+    expect run_command("map rooms valves").exit_code == 0
+  })
+}
+
+test "a round may last over a day, and a repair that gets no time keeps its flags" with scenarios {
+  with_two_floors(() => {
+    write_file("rooms", "room,occupied,needs water\n01,y,8:00-9:00\n2,n,\n")
+    write_file("valves", "valve,rooms,stuck\nWing,01;2,n\n")
+    write_file("repairs", "repair,rooms,minutes\nLeak,01-2,1440\nTap,2,60\n")
+    write_file("shifts", "date,hours\n2027-01-11,0:00-12:00;12:00-11:00\n")
+    expected = """
+      Work rounds
+        none
+
+      Not planned
+        Leak: no free 1500 minutes to close Wing
+          Water is needed in 01
+          "01-2" has inconsistent zero padding: 01 and 2
+        Tap: no free 1500 minutes to close Wing
+          Water is needed in 01
+
+      """
+    expect schedule() == CommandResult { exit_code: 1, stdout: expected }
+    write_file("rooms", "room,occupied\n01,y\n2,n\n")
+    expect schedule().stdout.contains("When: Mon 2027-01-11 00:00 to Tue 2027-01-12 01:00\n")
+  })
+}
+
+test "a bad date, length or span is refused with its file and line" with scenarios {
+  with_two_floors(() => {
+    write_file("repairs", "repair,rooms,minutes\nTap,101,30\n")
+    write_file("shifts", "date,hours\n2027-02-26,09:00-17:00\n2027-02-29,09:00-17:00\n")
+    expect schedule() == refusal(
+      "shifts: line 3: the date cell must be a real date from 2000 to 2099, like 2027-01-11, but it's 2027-02-29"
+    )
+    write_file("repairs", "repair,rooms,minutes\nTap,101,0\n")
+    expect schedule() == refusal(
+      "repairs: line 2: the minutes cell must be a whole number from 1 to 1440, but it's 0"
+    )
+    write_file("repairs", "repair,rooms\nTap,101\n")
+    expect schedule() == refusal("repairs: line 1: there's no column named minutes")
+    write_file("rooms", "room,occupied,needs water\n101,y,\n102,n,8:00-08:00\n")
+    expect schedule()
+      == refusal("rooms: line 3: the needs water cell has 8:00-08:00, whose ends are equal")
+  })
+}
+
 test "a reader that goes away ends the tool with 141" with scenarios {
   with_sample(() => {
     process = start_command("map rooms valves")

@@ -1,11 +1,13 @@
 // Words the output. Valves, rounds and notices are in corridor order, and repairs and problems are
 // in the order of their files.
 import ./corridor { Corridor, RoomId }
-import ./notices { Notice }
+import ./notices { Notice, TimedNotice }
 import ./plumbing { Plumbing, ValveId }
 import ./ranges { Flag }
-import ./rounds { Repair, Round, Schedule }
+import ./rounds { Repair, RepairId, Round, Schedule }
 import ./spelling
+import ./times
+import ./timetable { Booking, Miss, Timetable }
 
 pub fn map(corridor: Corridor, plumbing: Plumbing) -> Text {
   ids = List
@@ -23,7 +25,7 @@ pub fn map(corridor: Corridor, plumbing: Plumbing) -> Text {
 pub fn plan(corridor: Corridor, plumbing: Plumbing, repairs: [Repair], schedule: Schedule) -> Text {
   var work = List<Text>()
   for at, round in schedule.rounds {
-    work.push("Round {at + 1}: close {plumbing.valves[round.valve].name}")
+    work.push(round_title(plumbing, at, round))
     for line in round_details(corridor, plumbing, repairs, round) { work.push("  {line}") }
   }
 
@@ -34,6 +36,44 @@ pub fn plan(corridor: Corridor, plumbing: Plumbing, repairs: [Repair], schedule:
     ("Notices", owed.map(notice => notice_line(corridor, notice))),
     ("Tag problems", tag_problems(corridor, plumbing)),
   ])
+}
+
+// `unplanned` has the repairs that are in no round of the plan.
+pub fn timed_plan(
+  corridor: Corridor,
+  plumbing: Plumbing,
+  repairs: [Repair],
+  unplanned: [RepairId],
+  timed: Timetable,
+) -> Text {
+  var work = List<Text>()
+  for at, booking in timed.booked {
+    work.push(round_title(plumbing, at, booking.round))
+    work.push("  When: {times.span_text(booking.span)}")
+    for line in round_details(corridor, plumbing, repairs, booking.round) { work.push("  {line}") }
+  }
+
+  left_out = unplanned.map(id => (id, unplanned_lines(corridor, repairs[id])))
+    + timed.missed.flat_map(miss => missed_repairs(corridor, plumbing, repairs, miss))
+  owed = notices.for_bookings(corridor.rooms, plumbing, timed.booked)
+  sections([
+    ("Work rounds", work),
+    ("Timetable", timetable_lines(plumbing, timed.booked)),
+    ("Not planned", left_out.sorted_by(((id, _)) => id).flat_map(((_, lines)) => lines)),
+    ("Notices", owed.map(notice => timed_notice_line(corridor, notice))),
+    ("Tag problems", tag_problems(corridor, plumbing)),
+  ])
+}
+
+fn timetable_lines(plumbing: Plumbing, booked: [Booking]) -> List<Text> {
+  List.filled_by(booked.size, at => at).sorted_by(at => booked[at].span.start).map(at => {
+    valve = plumbing.valves[booked[at].round.valve]
+    "{times.span_text(booked[at].span)}: round {at + 1}, close {valve.name}"
+  })
+}
+
+fn round_title(plumbing: Plumbing, at: Int, round: Round) -> Text {
+  "Round {at + 1}: close {plumbing.valves[round.valve].name}"
 }
 
 fn round_details(
@@ -61,19 +101,48 @@ fn unplanned_lines(corridor: Corridor, repair: Repair) -> List<Text> {
     "its rooms are in doubt"
   }
 
-  ["{repair.name}: {reason}"] + repair.flags.map(flag => "  {flag_text(flag)}")
+  reason_lines(repair, reason)
+}
+
+// Returns the lines for each repair of a round that fits nowhere.
+fn missed_repairs(
+  corridor: Corridor,
+  plumbing: Plumbing,
+  repairs: [Repair],
+  miss: Miss,
+) -> List<(RepairId, List<Text>)> {
+  valve = plumbing.valves[miss.round.valve]
+  reason = "no free {miss.minutes} {if miss.minutes == 1 { "minute" } else { "minutes" }} to close {valve.name}"
+  var details = List<Text>()
+  if not miss.water_needed_in.is_empty() {
+    details.push("Water is needed in {room_list(corridor, Set.of(miss.water_needed_in))}")
+  }
+
+  miss.round.repairs.map(id => (id, reason_lines(repairs[id], reason, details)))
+}
+
+fn reason_lines(repair: Repair, reason: Str, details: [Text] = []) -> List<Text> {
+  below = details + repair.flags.map(flag => flag_text(flag))
+  ["{repair.name}: {reason}"] + below.map(line => "  {line}")
 }
 
 fn notice_line(corridor: Corridor, notice: Notice) -> Text {
-  numbers = notice.rounds.map(at => "{at + 1}")
-  last = numbers.size - 1
-  during = if last == 0 {
-    "round {numbers[0]}"
-  } else {
-    "rounds {numbers[..last].join(", ")} and {numbers[last]}"
-  }
+  noun = if notice.rounds.size == 1 { "round" } else { "rounds" }
+  warning(corridor, notice.room, "during {noun} {with_and(notice.rounds.map(at => "{at + 1}"))}")
+}
 
-  "Room {corridor.rooms[notice.room].name}: Your water will be off for repairs during {during}."
+fn timed_notice_line(corridor: Corridor, notice: TimedNotice) -> Text {
+  warning(corridor, notice.room, "on {with_and(notice.times.map(span => times.span_text(span)))}")
+}
+
+fn warning(corridor: Corridor, room: RoomId, when: Str) -> Text {
+  "Room {corridor.rooms[room].name}: Your water will be off for repairs {when}."
+}
+
+// Lists one or more items, as in "a, b and c".
+fn with_and(items: [Text]) -> Text {
+  last = items.size - 1
+  if last == 0 { items[0] } else { "{items[..last].join(", ")} and {items[last]}" }
 }
 
 // Leaves out empty sections, apart from the first.
