@@ -1,6 +1,7 @@
 // These tests run the real main, and the real C code, on a simulated machine.
 import server/scenarios { CommandResult, run_command, start_command, write_file }
 import ./model
+import ./schedule_model { Week }
 
 const sample_rooms: [u8] = embed "../sample/rooms.csv"
 const sample_valves: [u8] = embed "../sample/valves.csv"
@@ -789,4 +790,9 @@ test "a map and a plan match the model's" (hotel: model.Hotel) with scenarios {
 test "a map and a plan match the model's when few tags cross" (hotel: model.Hotel) with scenarios {
   set_time_limit(480s)
   model.check(main, hotel.mostly_sound())
+}
+
+test "a schedule matches the model's" (hotel: model.Hotel, week: Week) with scenarios {
+  set_time_limit(480s)
+  schedule_model.check(main, hotel.mostly_sound(), week)
 }

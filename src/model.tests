@@ -22,7 +22,7 @@ fn Span.low(self) -> Int { min(@a, @b) }
 fn Span.high(self) -> Int { max(@a, @b) }
 
 // Each naming keeps the numbers' order, and gains a digit at 10 as they do.
-fn Hotel.name(self, room: Int) -> Text {
+pub fn Hotel.name(self, room: Int) -> Text {
   match @naming {
     :plain => "{room}"
     :padded => room.zero_pad(2)
@@ -34,7 +34,7 @@ fn Hotel.name(self, room: Int) -> Text {
 
 fn Hotel.is_backwards(self, span: Span) -> Bool { span.a != span.b and @flipped == span.high() }
 
-fn Hotel.written(self, span: Span) -> Text {
+pub fn Hotel.written(self, span: Span) -> Text {
   (low, high) = (@name(span.low()), @name(span.high()))
   if @is_backwards(span) { "{high}-{low}" } else { "{low}-{high}" }
 }
@@ -45,7 +45,7 @@ fn Tag.spans(self) -> List<Span> {
   if @second is some(more) { [@span, more] } else { [@span] }
 }
 
-fn Hotel.rooms(self) -> List<Int> { [7, 8, 9, 10, 11, 12, 13].filter(room => @gap != room) }
+pub fn Hotel.rooms(self) -> List<Int> { [7, 8, 9, 10, 11, 12, 13].filter(room => @gap != room) }
 
 fn Hotel.has_real_ends(self, span: Span) -> Bool { @rooms().has(span.a) and @rooms().has(span.b) }
 
@@ -83,7 +83,7 @@ fn Hotel.flags(self, spans: [Span]) -> List<Text> {
   lines
 }
 
-fn Hotel.dry(self, valve: Int) -> List<Int> { @covered(@tags[valve].spans()) }
+pub fn Hotel.dry(self, valve: Int) -> List<Int> { @covered(@tags[valve].spans()) }
 
 fn Hotel.shared(self, a: Int, b: Int) -> List<Int> { @dry(a).filter(room => @dry(b).has(room)) }
 
@@ -107,7 +107,7 @@ fn Hotel.valve_for(self, repair: Span, trusted: [Int]) -> Int? {
 }
 
 // Three or more neighbors are shortened to their ends.
-fn Hotel.listed(self, rooms: [Int]) -> Text {
+pub fn Hotel.listed(self, rooms: [Int]) -> Text {
   var parts = List<Text>()
   for run in @rooms().split_where(room => not rooms.has(room)) {
     names = run.map(room => @name(room))
@@ -130,7 +130,7 @@ fn Hotel.counted(self, valve: Int) -> Text {
   }
 }
 
-fn Hotel.problems(self) -> List<Text> {
+pub fn Hotel.problems(self) -> List<Text> {
   var lines = List<Text>()
   for a, tag in @tags {
     for flag in @flags(tag.spans()) { lines.push("v{a}: {flag}") }
@@ -146,41 +146,60 @@ fn Hotel.problems(self) -> List<Text> {
 
 fn indented(lines: [Text]) -> Text { lines.map(line => "  {line}\n").join("") }
 
-fn first_section(title: Str, lines: [Text]) -> Text {
+pub fn first_section(title: Str, lines: [Text]) -> Text {
   if lines.is_empty() { "{title}\n  none\n" } else { "{title}\n{indented(lines)}" }
 }
 
-fn section(title: Str, lines: [Text]) -> Text {
+pub fn section(title: Str, lines: [Text]) -> Text {
   if lines.is_empty() { "" } else { "\n{title}\n{indented(lines)}" }
 }
 
-fn Hotel.expected_plan(self) -> CommandResult {
+// Each repair's valve.
+pub fn Hotel.choices(self) -> List<Int?> {
   trusted = @trusted()
-  choices = @repairs.map(repair => @valve_for(repair, trusted))
-  closed = @valves()
+  @repairs.map(repair => @valve_for(repair, trusted))
+}
+
+// Each round's valve.
+pub fn Hotel.closed(self, choices: [Int?]) -> List<Int> {
+  @valves()
     .filter(valve => choices.has(valve))
     .sorted_by(valve => (@dry(valve)[0], @dry(valve).size))
-  var work = List<Text>(), unplanned = List<Text>()
-  for round, valve in closed {
-    work.push("Round {round + 1}: close v{valve}")
-    work.push("  Water off: {@counted(valve)}")
-    for at, repair in @repairs {
-      if choices[at] == valve {
-        work.push("  Repair in {@listed(@covered([repair]))}: r{at}")
-      }
+}
+
+pub fn Hotel.round_details(self, valve: Int, choices: [Int?]) -> List<Text> {
+  var lines: List<Text> = ["  Water off: {@counted(valve)}"]
+  for at, repair in @repairs {
+    if choices[at] == valve {
+      lines.push("  Repair in {@listed(@covered([repair]))}: r{at}")
     }
   }
 
-  for at, repair in @repairs {
-    if choices[at] is not none { continue }
-    unplanned.push(
-      if @is_plain(repair) {
-        "r{at}: no working, trusted valve shuts off {@listed(@covered([repair]))}"
-      } else {
-        "r{at}: its rooms are in doubt"
-      }
-    )
-    for flag in @flags([repair]) { unplanned.push("  {flag}") }
+  lines
+}
+
+pub fn Hotel.why_no_valve(self, at: Int) -> List<Text> {
+  repair = @repairs[at]
+  reason = if @is_plain(repair) {
+    "r{at}: no working, trusted valve shuts off {@listed(@covered([repair]))}"
+  } else {
+    "r{at}: its rooms are in doubt"
+  }
+
+  [reason] + @flags([repair]).map(flag => "  {flag}")
+}
+
+fn Hotel.expected_plan(self) -> CommandResult {
+  choices = @choices()
+  closed = @closed(choices)
+  var work = List<Text>(), unplanned = List<Text>()
+  for round, valve in closed {
+    work.push("Round {round + 1}: close v{valve}")
+    work.append(@round_details(valve, choices))
+  }
+
+  for at, choice in choices {
+    if choice is none { unplanned.append(@why_no_valve(at)) }
   }
 
   CommandResult {
@@ -197,7 +216,7 @@ fn Hotel.notices(self, closed: [Int]) -> List<Text> {
   for room in @rooms() {
     rounds =
       List.filled_by(closed.size, at => at + 1).filter(round => @dry(closed[round - 1]).has(room))
-    if rounds.is_empty() or @vacant.any(each => each == room) { continue }
+    if rounds.is_empty() or not @is_occupied(room) { continue }
     var during: Text = if rounds.size == 1 { "round" } else { "rounds" }
     for at, round in rounds {
       during.add(if at == 0 { " " } else if at == rounds.size - 1 { " and " } else { ", " })
@@ -250,18 +269,25 @@ fn yes_or_no(answer: Bool) -> Str {
   if answer { "yes" } else { "no" }
 }
 
-pub fn check(program: concurrent fn() -> u8, hotel: Hotel) {
-  var rooms = "room,occupied\n", valves = "valve,rooms,stuck\n", repairs = "repair,rooms\n"
-  for room in hotel.rooms().reversed() {
-    rooms.add("{hotel.name(room)},{yes_or_no(not hotel.vacant.any(each => each == room))}\n")
-  }
+pub fn Hotel.is_occupied(self, room: Int) -> Bool { not @vacant.any(each => each == room) }
 
-  for at, tag in hotel.tags {
-    valves.add(
-      "v{at},{tag.spans().map(span => hotel.written(span)).join(";")},{yes_or_no(tag.is_stuck)}\n"
+pub fn Hotel.room_row(self, room: Int) -> Text { "{@name(room)},{yes_or_no(@is_occupied(room))}" }
+
+pub fn Hotel.valve_file(self) -> Text {
+  var text = "valve,rooms,stuck\n"
+  for at, tag in @tags {
+    text.add(
+      "v{at},{tag.spans().map(span => @written(span)).join(";")},{yes_or_no(tag.is_stuck)}\n"
     )
   }
 
+  text
+}
+
+pub fn check(program: concurrent fn() -> u8, hotel: Hotel) {
+  var rooms = "room,occupied\n", repairs = "repair,rooms\n"
+  for room in hotel.rooms().reversed() { rooms.add("{hotel.room_row(room)}\n") }
+  valves = hotel.valve_file()
   for at, repair in hotel.repairs { repairs.add("r{at},{hotel.written(repair)}\n") }
   files = [("rooms", rooms.bytes), ("valves", valves.bytes), ("repairs", repairs.bytes)]
   scenarios.run(program, autostart: false, files: files, () => {
