@@ -6,9 +6,15 @@ import ./schedule_model { Week }
 const sample_rooms: [u8] = embed "../sample/rooms.csv"
 const sample_valves: [u8] = embed "../sample/valves.csv"
 const sample_repairs: [u8] = embed "../sample/repairs.csv"
+const sample_shifts: [u8] = embed "../sample/shifts.csv"
 
 fn with_sample(scene: fn()) {
-  files = [("rooms", sample_rooms), ("valves", sample_valves), ("repairs", sample_repairs)]
+  files = [
+    ("rooms", sample_rooms),
+    ("valves", sample_valves),
+    ("repairs", sample_repairs),
+    ("shifts", sample_shifts),
+  ]
   scenarios.run(main, autostart: false, files: files, scene)
 }
 
@@ -106,6 +112,21 @@ test "the sample's plan" with scenarios {
 
       """
     expect run_command("plan rooms valves repairs") == CommandResult { stdout: expected }
+  })
+}
+
+test "the sample's longest round waits for a guest's promised water" with scenarios {
+  with_sample(() => {
+    expected = """
+      Timetable
+        Mon 2027-01-11 08:00 to 08:45: round 2, close Floor 1
+        Mon 2027-01-11 08:45 to 09:05: round 1, close Annex
+        Mon 2027-01-11 13:00 to 16:30: round 3, close Floor 2
+
+      Notices
+      """
+    found = schedule()
+    expect found.exit_code == 0 and found.stdout.contains(expected)
   })
 }
 
