@@ -18,7 +18,26 @@ pub fn book_all(shutoffs: [Shutoff], shifts: [Span]) -> List<Outcome> {
 
   turns = List.filled_by(shutoffs.size, id => id).sorted_by(id => (-shutoffs[id].minutes, id))
   var diary = Diary(shifts), outcomes = List.filled(shutoffs.size, Outcome.no_time)
-  for id in turns { outcomes[id] = diary.book(shutoffs[id]) }
+  for id in turns {
+    invariant outcomes.size == shutoffs.size and never_overlap(outcomes)
+    invariant every at, outcome in outcomes {
+      if outcome is :booked(span) { is_allowed(span, shutoffs[at], shifts) }
+    }
+
+    invariant every minute: Int {
+      if diary.is_free(minute) {
+        is_during(minute, shifts) and every outcome in outcomes { not outcome.takes(minute) }
+      }
+    }
+
+    outcome = diary.book(shutoffs[id])
+    prove every other in outcomes { not outcome.overlaps(other) } by {
+      overlaps_share_a_minute(outcome, other)
+    }
+
+    outcomes[id] = outcome
+  }
+
   outcomes
 }
 
@@ -28,11 +47,13 @@ spec fn is_allowed(span: Span, shutoff: Shutoff, shifts: [Span]) -> Bool {
     and every minute in span.start..span.end { is_during(minute, shifts) }
 }
 
+spec fn Outcome.overlaps(self, other: Outcome) -> Bool {
+  self is :booked(a) and other is :booked(b) and a.start < b.end and b.start < a.end
+}
+
 spec fn never_overlap(outcomes: [Outcome]) -> Bool {
   every id, outcome in outcomes {
-    every other in outcomes[..id] {
-      if outcome is :booked(a) and other is :booked(b) { a.end <= b.start or b.end <= a.start }
-    }
+    every other in outcomes[..id] { not outcome.overlaps(other) }
   }
 }
 
@@ -74,10 +95,32 @@ fn Diary.book(edit self, shutoff: Shutoff) -> Outcome {
     @is_free(minute) == ((old self).is_free(minute) and not result.takes(minute))
   }
 
+  prove every start: Int {
+    if @has_time(start, shutoff.minutes) {
+      any gap in @free { gap.start <= start and start + shutoff.minutes <= gap.end }
+    }
+  } by {
+    free_time_is_in_one_gap(self, start, shutoff.minutes)
+  }
+
   var outcome = Outcome.no_time
   for at in 0..@free.size {
+    invariant @free == old @free and outcome is not :booked(_)
+    invariant if outcome is :no_time {
+      every gap in @free[..at] { gap.end - gap.start < shutoff.minutes }
+    } else {
+      any start: Int { (old self).has_time(start, shutoff.minutes) }
+    }
+
+    invariant every gap in @free[..at] {
+      every start in gap.start..=gap.end - shutoff.minutes {
+        not keeps_promises(start, shutoff.minutes, shutoff.promised)
+      }
+    }
+
     gap = @free[at]
     if gap.end - gap.start < shutoff.minutes { continue }
+    prove (old self).has_time(gap.start, shutoff.minutes)
     outcome = :water_needed
     start = shutoff.first_start(gap.start) else break
     span = Span { start, end: start + shutoff.minutes }
@@ -98,6 +141,35 @@ fn Diary.use_up(edit self, at: Int, span: Span) {
   }
 
   gap = @free.remove(at)
+  prove every minute: Int {
+    @is_free(minute) == ((old self).is_free(minute) and not (gap.start <= minute < gap.end))
+  }
+
   if span.end < gap.end { @free.insert(at, Span { start: span.end, end: gap.end }) }
+  prove every minute: Int {
+    @is_free(minute) == ((old self).is_free(minute) and not (gap.start <= minute < span.end))
+  }
+
   if gap.start < span.start { @free.insert(at, Span { start: gap.start, end: span.start }) }
+}
+
+proof fn free_time_is_in_one_gap(diary: Diary, start: Int, length: Int) {
+  require length > 0, diary.has_time(start, length)
+  claim any gap in diary.free { gap.start <= start and start + length <= gap.end }
+
+  prove diary.is_free(start)
+
+  if diary.free.first_where(each => each.start <= start < each.end) is some(gap) {
+    prove not diary.is_free(gap.end)
+  }
+}
+
+proof fn overlaps_share_a_minute(one: Outcome, other: Outcome) {
+  claim if one.overlaps(other) {
+    any minute: Int { one.takes(minute) and other.takes(minute) }
+  }
+
+  if one.overlaps(other) and one is :booked(a) and other is :booked(b) {
+    prove one.takes(max(a.start, b.start)) and other.takes(max(a.start, b.start))
+  }
 }

@@ -78,10 +78,19 @@ pub fn for_bookings(rooms: [Room], plumbing: Plumbing, booked: [Booking]) -> Lis
 
   claim every notice in result { are_apart(notice.times) }
 
-  for_rounds(rooms, plumbing, booked.map(booking => booking.round)).map(notice => TimedNotice {
-    room: notice.room,
-    times: spans.joined(notice.rounds.map(at => booked[at].span)),
-  })
+  for_rounds(rooms, plumbing, booked.map(booking => booking.round))
+    .map(notice => TimedNotice { room: notice.room, times: times_of(notice.rounds, booked) })
+}
+
+fn times_of(rounds: [Int], booked: [Booking]) -> List<Span> {
+  claim are_apart(result)
+  claim every minute: Int {
+    is_during(minute, result) == any at, booking in booked {
+      rounds.has(at) and booking.span.start <= minute < booking.span.end
+    }
+  }
+
+  spans.joined(rounds.map(at => booked[at].span))
 }
 
 spec fn is_off(room: RoomId, minute: Int, booked: [Booking], plumbing: Plumbing) -> Bool {

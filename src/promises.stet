@@ -19,10 +19,12 @@ pub fn read(csv: Str, corridor: Corridor) -> List<List<Hours>> {
 }
 
 // The minute, of any date, is within the hours of that day or of the day before.
+spec fn is_within(minute: Int, hours: Hours) -> Bool {
+  (minute - hours.start).floor_mod(minutes_per_day) < hours.end - hours.start
+}
+
 pub spec fn is_promised(minute: Int, promised: [Hours]) -> Bool {
-  any hours in promised {
-    (minute - hours.start).floor_mod(minutes_per_day) < hours.end - hours.start
-  }
+  any hours in promised { is_within(minute, hours) }
 }
 
 pub spec fn keeps_promises(start: Int, length: Int, promised: [Hours]) -> Bool {
@@ -48,6 +50,13 @@ pub fn Shutoff.new(minutes: Int, promised: [Hours]) -> Shutoff {
 
   // A promise may reach into the two days from the day before, and a shutoff into the day after.
   barred = promised.flat_map(hours => [-1, 0, 1, 2].map(day => barred_by(hours, day, minutes)))
+  prove every start in 0..2 * minutes_per_day {
+    is_during(start, barred) != keeps_promises(start, minutes, promised)
+  } by {
+    prove is_during(start, barred) == is_barred(start, minutes, promised)
+    four_days_suffice(start, minutes, promised)
+  }
+
   Shutoff { minutes, promised, barred: spans.joined(barred) }
 }
 
@@ -67,5 +76,63 @@ pub fn Shutoff.first_start(self, from: Int) -> Int? {
 
   time = from.floor_mod(minutes_per_day)
   wait = spans.first_outside(@barred, time) - time
+  proof days_are_alike(from + wait, time + wait, @minutes, @promised)
+  prove every other: Int {
+    if from <= other and keeps_promises(other, @minutes, @promised) {
+      wait <= (other - from).floor_mod(minutes_per_day)
+    }
+  } by {
+    days_are_alike(time + (other - from).floor_mod(minutes_per_day), other, @minutes, @promised)
+    prove not is_during(time + (other - from).floor_mod(minutes_per_day), @barred)
+  }
+
   if wait < minutes_per_day { from + wait } else { none }
+}
+
+// The rest is for the proofs above.
+
+// The shutoff runs into the hours that start on this day.
+spec fn meets(start: Int, length: Int, hours: Hours, day: Int) -> Bool {
+  day * minutes_per_day + hours.start - length < start < day * minutes_per_day + hours.end
+}
+
+spec fn is_barred(start: Int, length: Int, promised: [Hours]) -> Bool {
+  any hours in promised {
+    any day in [-1, 0, 1, 2] { meets(start, length, hours, day) }
+  }
+}
+
+proof fn four_days_suffice(start: Int, length: Int, promised: [Hours]) {
+  require 0 <= start < 2 * minutes_per_day, length > 0
+  claim is_barred(start, length, promised) != keeps_promises(start, length, promised)
+
+  prove every hours in promised {
+    every day in -1..3 {
+      if meets(start, length, hours, day) { not keeps_promises(start, length, promised) }
+    }
+  } by {
+    prove is_promised(max(start, day * minutes_per_day + hours.start), promised)
+  }
+
+  prove every minute in start..start + length {
+    every hours in promised {
+      if is_within(minute, hours) { is_barred(start, length, promised) }
+    }
+  } by {
+    prove meets(start, length, hours, min((minute - hours.start).floor_div(minutes_per_day), 2))
+  }
+}
+
+proof fn days_are_alike(start: Int, other: Int, length: Int, promised: [Hours]) {
+  require (other - start).floor_mod(minutes_per_day) == 0
+  claim if keeps_promises(other, length, promised) { keeps_promises(start, length, promised) }
+
+  if keeps_promises(other, length, promised) {
+    prove every minute in start..start + length { not is_promised(minute, promised) } by {
+      prove not is_promised(minute + other - start, promised)
+      prove every hours in promised {
+        is_within(minute, hours) == is_within(minute + other - start, hours)
+      }
+    }
+  }
 }

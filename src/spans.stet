@@ -19,8 +19,18 @@ pub fn joined(spans: [Span]) -> List<Span> {
   claim are_apart(result)
   claim every minute: Int { is_during(minute, result) == is_during(minute, spans) }
 
+  in_order = spans.sorted_by(span => span.start)
   var found = List<Span>()
-  for span in spans.sorted_by(each => each.start) {
+  for at, span in in_order {
+    invariant are_apart(found)
+    invariant every kept in found {
+      every later in in_order[at..] { kept.start <= later.start }
+    }
+
+    invariant every minute: Int {
+      is_during(minute, found) == is_during(minute, in_order[..at])
+    }
+
     if found.last() is some(last) and span.start <= last.end {
       found[found.size - 1] = Span { start: last.start, end: max(last.end, span.end) }
     } else {

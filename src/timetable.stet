@@ -37,6 +37,16 @@ pub fn read_minutes(csv: Str) -> List<RepairMinutes> {
 fn parse_minutes(text: Str) -> RepairMinutes? { RepairMinutes.of(try text.parse_digits(10)) }
 
 pub fn for_rounds(rooms: [Room], plumbing: Plumbing, work: [Round], timing: Timing) -> Timetable {
+  require timing.promised.size == rooms.size
+  require every round in work {
+    0 <= round.valve < plumbing.valves.size
+      and every id in round.repairs { 0 <= id < timing.minutes.size }
+  }
+
+  // The rounds are the plan's, and none is forgotten.
+  claim result.booked.size + result.missed.size == work.size
+  claim every round in work { is_listed(round, result.booked, result.missed) }
+
   // Every round lies within the shifts, lasts as long as its repairs need, and overlaps no other.
   claim every booking in result.booked {
     every minute in booking.span.start..booking.span.end { is_during(minute, timing.shifts) }
@@ -46,11 +56,7 @@ pub fn for_rounds(rooms: [Room], plumbing: Plumbing, work: [Round], timing: Timi
     booking.span.end - booking.span.start == booking.round.repairs.sum(id => timing.minutes[id])
   }
 
-  claim every at, booking in result.booked {
-    every other in result.booked[..at] {
-      other.span.end <= booking.span.start or booking.span.end <= other.span.start
-    }
-  }
+  claim never_overlap(result.booked)
 
   // No occupied room loses water at a time when it was promised water.
   claim every booking in result.booked {
@@ -65,8 +71,19 @@ pub fn for_rounds(rooms: [Room], plumbing: Plumbing, work: [Round], timing: Timi
 
   guests = work.map(round => timing.promised_rooms(rooms, plumbing.valves[round.valve].rooms))
   shutoffs = List.filled_by(work.size, at => timing.shutoff(work[at], guests[at]))
+  outcomes = diary.book_all(shutoffs, timing.shifts)
   var booked = List<Booking>(), missed = List<Miss>()
-  for at, outcome in diary.book_all(shutoffs, timing.shifts) {
+  for at, outcome in outcomes {
+    invariant booked.size + missed.size == at
+    invariant every round in work[..at] { is_listed(round, booked, missed) }
+    invariant every booking in booked {
+      any id in 0..at {
+        booking.round == work[id] and outcomes[id] == :booked(booking.span)
+      }
+    }
+
+    invariant never_overlap(booked)
+
     (round, minutes) = (work[at], shutoffs[at].minutes)
     match outcome {
       :booked(span) => booked.push(Booking { round, span })
@@ -85,4 +102,16 @@ fn Timing.promised_rooms(self, rooms: [Room], dry: Set<RoomId>) -> List<RoomId> 
 
 fn Timing.shutoff(self, round: Round, guests: [RoomId]) -> Shutoff {
   Shutoff(round.repairs.sum(id => @minutes[id]), guests.flat_map(id => @promised[id]))
+}
+
+spec fn is_listed(round: Round, booked: [Booking], missed: [Miss]) -> Bool {
+  (any booking in booked { booking.round == round }) or any miss in missed { miss.round == round }
+}
+
+spec fn never_overlap(booked: [Booking]) -> Bool {
+  every at, booking in booked {
+    every other in booked[..at] {
+      other.span.end <= booking.span.start or booking.span.end <= other.span.start
+    }
+  }
 }
