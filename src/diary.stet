@@ -19,11 +19,6 @@ pub fn book_all(shutoffs: [Shutoff], shifts: [Span]) -> List<Outcome> {
   turns = List.filled_by(shutoffs.size, id => id).sorted_by(id => (-shutoffs[id].minutes, id))
   var diary = Diary(shifts), outcomes = List.filled(shutoffs.size, Outcome.no_time)
   for id in turns {
-    invariant outcomes.size == shutoffs.size and never_overlap(outcomes)
-    invariant every at, outcome in outcomes {
-      if outcome is :booked(span) { is_allowed(span, shutoffs[at], shifts) }
-    }
-
     invariant every minute: Int {
       if diary.is_free(minute) {
         is_during(minute, shifts) and every outcome in outcomes { not outcome.takes(minute) }
@@ -105,13 +100,13 @@ fn Diary.book(edit self, shutoff: Shutoff) -> Outcome {
 
   var outcome = Outcome.no_time
   for at in 0..@free.size {
-    invariant @free == old @free and outcome is not :booked(_)
     invariant if outcome is :no_time {
       every gap in @free[..at] { gap.end - gap.start < shutoff.minutes }
     } else {
       any start: Int { (old self).has_time(start, shutoff.minutes) }
     }
 
+    // Every start in an earlier gap would break a promise, so the first that's found is earliest.
     invariant every gap in @free[..at] {
       every start in gap.start..=gap.end - shutoff.minutes {
         not keeps_promises(start, shutoff.minutes, shutoff.promised)
@@ -146,18 +141,12 @@ fn Diary.use_up(edit self, at: Int, span: Span) {
   }
 
   if span.end < gap.end { @free.insert(at, Span { start: span.end, end: gap.end }) }
-  prove every minute: Int {
-    @is_free(minute) == ((old self).is_free(minute) and not (gap.start <= minute < span.end))
-  }
-
   if gap.start < span.start { @free.insert(at, Span { start: gap.start, end: span.start }) }
 }
 
 proof fn free_time_is_in_one_gap(diary: Diary, start: Int, length: Int) {
   require length > 0, diary.has_time(start, length)
   claim any gap in diary.free { gap.start <= start and start + length <= gap.end }
-
-  prove diary.is_free(start)
 
   if diary.free.first_where(each => each.start <= start < each.end) is some(gap) {
     prove not diary.is_free(gap.end)

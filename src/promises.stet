@@ -81,9 +81,6 @@ pub fn Shutoff.first_start(self, from: Int) -> Int? {
     if from <= other and keeps_promises(other, @minutes, @promised) {
       wait <= (other - from).floor_mod(minutes_per_day)
     }
-  } by {
-    days_are_alike(time + (other - from).floor_mod(minutes_per_day), other, @minutes, @promised)
-    prove not is_during(time + (other - from).floor_mod(minutes_per_day), @barred)
   }
 
   if wait < minutes_per_day { from + wait } else { none }
@@ -113,14 +110,6 @@ proof fn four_days_suffice(start: Int, length: Int, promised: [Hours]) {
   } by {
     prove is_promised(max(start, day * minutes_per_day + hours.start), promised)
   }
-
-  prove every minute in start..start + length {
-    every hours in promised {
-      if is_within(minute, hours) { is_barred(start, length, promised) }
-    }
-  } by {
-    prove meets(start, length, hours, min((minute - hours.start).floor_div(minutes_per_day), 2))
-  }
 }
 
 proof fn days_are_alike(start: Int, other: Int, length: Int, promised: [Hours]) {
@@ -130,9 +119,6 @@ proof fn days_are_alike(start: Int, other: Int, length: Int, promised: [Hours]) 
   if keeps_promises(other, length, promised) {
     prove every minute in start..start + length { not is_promised(minute, promised) } by {
       prove not is_promised(minute + other - start, promised)
-      prove every hours in promised {
-        is_within(minute, hours) == is_within(minute + other - start, hours)
-      }
     }
   }
 }

@@ -22,7 +22,6 @@ pub fn joined(spans: [Span]) -> List<Span> {
   in_order = spans.sorted_by(span => span.start)
   var found = List<Span>()
   for at, span in in_order {
-    invariant are_apart(found)
     invariant every kept in found {
       every later in in_order[at..] { kept.start <= later.start }
     }

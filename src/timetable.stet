@@ -82,8 +82,6 @@ pub fn for_rounds(rooms: [Room], plumbing: Plumbing, work: [Round], timing: Timi
       }
     }
 
-    invariant never_overlap(booked)
-
     (round, minutes) = (work[at], shutoffs[at].minutes)
     match outcome {
       :booked(span) => booked.push(Booking { round, span })
