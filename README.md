@@ -7,6 +7,7 @@ is the order of glibc's `strverscmp`. So it needs Linux with glibc, and a C comp
     stet build
     tmp/main map sample/rooms.csv sample/valves.csv
     tmp/main plan sample/rooms.csv sample/valves.csv sample/repairs.csv
+    tmp/main schedule sample/rooms.csv sample/valves.csv sample/repairs.csv sample/shifts.csv
 
 Keep the folder main.foreign beside the program. It has the C code, which runs in a sandbox.
 
@@ -28,6 +29,15 @@ doesn't exist, find out where the valve's pipe really ends, and put that room in
 
 Each round closes one valve, which is opened again before the next round.
 
+`schedule` does what `plan` does, with days and times. Room 209 needs water until 12:30, so it prints:
+
+    Timetable
+      Mon 2027-01-11 08:00 to 08:45: round 2, close Floor 1
+      Mon 2027-01-11 08:45 to 09:05: round 1, close Annex
+      Mon 2027-01-11 13:00 to 16:30: round 3, close Floor 2
+
+    Room 209: Your water will be off for repairs on Mon 2027-01-11 13:00 to 16:30.
+
 ## The files
 They're CSV in UTF-8, with a header. Other columns and blank rows are ignored.
 
@@ -40,7 +50,7 @@ They're CSV in UTF-8, with a header. Other columns and blank rows are ignored.
 A `rooms` cell lists rooms and ranges, as in `101; 201-218` or `"101, 201-218"`. A range covers each
 real room that sorts between its ends, so 1-12 covers 3A, and 201-218 doesn't cover 218A.
 
-Both commands list the tags' problems. A valve whose rooms are in doubt isn't trusted, so repairs use
+All three commands list the tags' problems. A valve whose rooms are in doubt isn't trusted, so repairs use
 one further upstream. A repair whose rooms are in doubt isn't planned.
 
 | Problem | Example | In doubt? |
@@ -65,8 +75,30 @@ A round repeats the flags that leave no doubt, so heed each "Check the tag" befo
 A list of rooms shortens three or more neighbors, as in "08 to 12". A run breaks where the names change
 their pattern or their zero padding, as in "1 to 3, 3A, 4" or "01, 03, 2".
 
-The exit code is 1 if `map` finds a problem or `plan` leaves a repair unplanned, and the report is
-still complete. It's 2 for bad input, 3 if output was lost, and otherwise 0.
+The exit code is 1 if `map` finds a problem or `plan` or `schedule` leaves a repair unplanned, and the
+report is still complete. It's 2 for bad input, 3 if output was lost, and otherwise 0.
+
+## Days and times
+`schedule` also reads these, which `map` and `plan` ignore.
+
+| File | Columns |
+|-|-|
+| Rooms | `needs water`: spans when the guest is promised water, every day. It may be blank or absent |
+| Repairs | `minutes`, a whole number from 1 to 1440 |
+| Shifts | `date`, from 2000 to 2099, as in 2027-01-11, and the plumber's `hours`: spans that start then |
+
+A cell lists spans as a tag lists ranges, as in `8:00-12:30; 22:00-04:00`. Times run from 00:00 to
+23:59. An end that's earlier than its start is on the next day, and equal ends are refused. Shifts may
+come in any order, and those that touch or overlap count as one. A vacant room's spans have to be
+valid, but restrict nothing.
+
+A round lasts the sum of its repairs' minutes, and is never split. The longest is placed first, with
+ties in `plan`'s order. Each takes the earliest start at which it's within a shift, overlaps no round
+that's been placed, and takes no promised water. It may touch a round or a promise.
+
+A round that fits nowhere gets no number and causes no notice, so the others' numbers may differ from
+`plan`'s. Its repairs go under "Not planned". If it would have fitted but for promises, "Water is
+needed in" lists all of its occupied rooms that have one.
 
 ## Limits
 - 201-218 leaves out 218A, and nothing is flagged if another tag covers it. Write 201-218A if you mean
@@ -77,6 +109,9 @@ still complete. It's 2 for bad input, 3 if output was lost, and otherwise 0.
 - Valves with the same rooms are taken to be on one pipe, so a plan closes just one of them. Separate
   hot and cold lines each need their own valve file and plan.
 - A repair closes one valve. If no single valve shuts off all of its rooms, it isn't planned.
+- Clock changes are ignored, so every day has 24 hours.
+- Occupancy is the same on every date.
+- A round that's been placed never moves, though another order of placing might fit more.
 
 ## What's proved
 The proofs are about runs that finish. They don't rule out a crash.
@@ -122,18 +157,38 @@ is only tested. So is which flags mean doubt, apart from those named here.
   exactly the rounds that affect it, once each and in order.
 - A valve's feeder is the smallest trusted valve that covers its rooms and more.
 
+### Schedules
+These start from the plan's rounds, and from the shifts, promises and repairs' lengths as numbers of
+minutes. Reading those, and writing minutes as days and times, are only tested.
+
+- Every round that gets a time lies within the plumber's shifts, lasts exactly as long as its repairs
+  need, and overlaps no other.
+- No occupied room loses water in a minute when it was promised water, on any date.
+- Exactly the occupied rooms that lose water get a notice, one each and in corridor order. It gives
+  exactly the minutes when that room's water is off, in time order, with times that touch joined.
+- Each of the plan's rounds either gets a time or is recorded as fitting nowhere.
+- Given the free time, a length and some promises, the search finds the earliest start that fits, if
+  there is one. Otherwise it blames the promises exactly when there was a free time long enough.
+
+That the longest round goes first, that no other room's promise holds a round back, which rooms "Water
+is needed in" lists, and that the rounds stay in corridor order are only tested.
+
 ## What's only tested
 Besides what's named above: reading the files, all of the printing, and the exit codes.
 
 - All that `map` and `plan` print, and their exit codes, are compared with a separate, slow model on
   generated hotels of up to seven rooms, named like 9, 09, 3A, B-9 or 2-10 (src/model.tests). Their
   padding is even, so a round's "Check the tag" and "Check the rooms" are tested by examples.
+- All that `schedule` prints, and its exit code, is compared with a model that goes minute by minute, on
+  those hotels with three days of shifts (src/schedule_model.tests).
 - A range's rooms, missing ends, padding flag and doubt are compared with a second model, on hotels
   that mix letters, dashes and zeros (src/range_model.tests). It has its own statement of
   `strverscmp`'s order, which is also compared with the C code's on short names.
 - In small hotels, a tag means the same whether the rooms are named like 2-1 or like 2.1.
 - In small hotels of mixed padding, a shortened list reads as exactly its rooms.
-- A hotel with 10,000 rooms, 11,000 valves and 10,000 repairs takes about 0.2 s.
+- A hotel with 10,000 rooms, 11,000 valves and 10,000 repairs takes about 0.2 s, even to schedule with
+  a year of shifts. With two shifts on every date of the century, and promises that rule them all out,
+  it takes about 7 s.
 
 That no name with a zero byte reaches C is checked at run time, on every call. Nothing can check that
 a tag matches the real pipes.
