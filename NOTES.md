@@ -20,8 +20,11 @@ None.
 10. Exactly the rooms that no tag covers are reported as such.
 11. Every scheduled round lies within the plumber's shifts, lasts as long as its repairs need, and
     overlaps no other.
-12. In a schedule, no occupied room loses water at a time when it was promised water.
-13. In a schedule, a guest's notice gives exactly the minutes when that room's water is off.
+12. In a schedule, no occupied room is without water at a time when it was promised water, refills
+    included.
+13. In a schedule, a guest's notice gives exactly the minutes when that room has no water, refills
+    included.
+14. A refill takes none of the plumber's time.
 
 ## Other rules
 - A name that's exactly a room's means that room, even if another differs only in its padding. But
@@ -49,9 +52,12 @@ None.
 - Rounds go by the first room that loses water, and then the smaller goes first. A round isn't merged
   into a larger one around it, so a guest may lose water more than once.
 - A room or a valve that's listed twice is refused, and so is a blank cell or a control character in a
-  column that's read, or an invisible character in the room list's names. Only a `needs water` cell
-  may be blank. Two repairs may have the same name.
+  column that's read, or an invisible character in the room list's names. Only a `needs water` or a
+  `refill` cell may be blank. Two repairs may have the same name.
 - A cell of spans that has only separators is refused, in `needs water` as in `hours`. `minutes` is
   written in digits alone, so +30 and 30.0 are refused.
 - A repair whose round fits nowhere keeps its padding flags under "Not planned", as rule 6 asks. They
   come after any "Water is needed in" line.
+- Refills play no part in choosing a repair's valve, even in a tie.
+- The warning about an absent optional column lists the ignored headings as they're written, in the
+  file's order. It's printed once that file has been accepted, even if a later file is refused.
