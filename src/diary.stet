@@ -1,9 +1,9 @@
 // The plumber's free time, from which each shutoff takes the earliest that suits it.
-import ./promises { Shutoff, keeps_promises }
+import ./promises { Shutoff }
 import ./spans { Span, are_apart, is_during }
 
 pub type Outcome =
-  | booked(Span)
+  | booked(Span)  // The plumber's working time, without the refill.
   | no_time
   | water_needed  // It would have fitted but for promises.
 
@@ -38,7 +38,7 @@ pub fn book_all(shutoffs: [Shutoff], shifts: [Span]) -> List<Outcome> {
 
 spec fn is_allowed(span: Span, shutoff: Shutoff, shifts: [Span]) -> Bool {
   span.end - span.start == shutoff.minutes
-    and keeps_promises(span.start, shutoff.minutes, shutoff.promised)
+    and shutoff.may_start(span.start)
     and every minute in span.start..span.end { is_during(minute, shifts) }
 }
 
@@ -62,7 +62,7 @@ spec fn Diary.has_time(self, start: Int, length: Int) -> Bool {
 }
 
 spec fn Diary.suits(self, start: Int, shutoff: Shutoff) -> Bool {
-  @has_time(start, shutoff.minutes) and keeps_promises(start, shutoff.minutes, shutoff.promised)
+  @has_time(start, shutoff.minutes) and shutoff.may_start(start)
 }
 
 spec fn Outcome.takes(self, minute: Int) -> Bool {
@@ -108,9 +108,7 @@ fn Diary.book(edit self, shutoff: Shutoff) -> Outcome {
 
     // Every start in an earlier gap would break a promise, so the first that's found is earliest.
     invariant every gap in @free[..at] {
-      every start in gap.start..=gap.end - shutoff.minutes {
-        not keeps_promises(start, shutoff.minutes, shutoff.promised)
-      }
+      every start in gap.start..=gap.end - shutoff.minutes { not shutoff.may_start(start) }
     }
 
     gap = @free[at]

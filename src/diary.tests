@@ -28,3 +28,20 @@ test "the longest goes first, and ties go in the order given" {
   expect book_all([10, 30, 10, 99, 10].map(minutes => Shutoff(minutes, [])), [span(0, 50)])
     == [:booked(span(30, 40)), :booked(span(0, 30)), :booked(span(40, 50)), :no_time, :no_time]
 }
+
+test "a refill leaves the plumber free, and may outlast the shift" {
+  var diary = Diary([span(0, 100)])
+  expect diary.book(Shutoff(60, [], refill: 30)) == :booked(span(0, 60))
+  expect diary.book(Shutoff(40, [], refill: 1440)) == :booked(span(60, 100))
+}
+
+test "a promise after the shift is blamed if only the refill would break it" {
+  var diary = Diary([span(0, 100)])
+  expect diary.book(Shutoff(100, [span(120, 130)], refill: 21)) == :water_needed
+  expect diary.book(Shutoff(100, [span(120, 130)], refill: 20)) == :booked(span(0, 100))
+}
+
+test "a refill doesn't count toward which shutoff is longest" {
+  expect book_all([Shutoff(10, [], refill: 50), Shutoff(20, [])], [span(0, 100)])
+    == [:booked(span(20, 30)), :booked(span(0, 20))]
+}

@@ -31,33 +31,41 @@ pub spec fn keeps_promises(start: Int, length: Int, promised: [Hours]) -> Bool {
   every minute in start..start + length { not is_promised(minute, promised) }
 }
 
-// A shutoff that has yet to be given a time.
+// A shutoff that has yet to be given a time. The plumber works for `minutes`, and the rooms then
+// stay dry for `refill` more.
 pub type Shutoff {
   pub readonly minutes: Int,
+  pub readonly refill: Int,
   pub readonly promised: List<Hours>,
   // The starts that would break a promise. Every day is alike, so two days of them are enough to
   // look a whole day ahead from any time.
   barred: List<Span>,
 }
-  claim @minutes > 0 and are_apart(@barred)
+  claim @minutes > 0 and @refill >= 0 and are_apart(@barred)
   claim every start in 0..2 * minutes_per_day {
-    is_during(start, @barred) != keeps_promises(start, @minutes, @promised)
+    is_during(start, @barred) != keeps_promises(start, @minutes + @refill, @promised)
   }
 
-pub fn Shutoff.new(minutes: Int, promised: [Hours]) -> Shutoff {
-  require minutes > 0
-  claim result.minutes == minutes and result.promised == promised
+pub spec fn Shutoff.may_start(self, start: Int) -> Bool {
+  keeps_promises(start, @minutes + @refill, @promised)
+}
+
+pub fn Shutoff.new(minutes: Int, promised: [Hours], refill: Int = 0) -> Shutoff {
+  require minutes > 0, refill >= 0
+  claim result.minutes == minutes and result.refill == refill and result.promised == promised
+
+  dry_for = minutes + refill
 
   // A promise may reach into the two days from the day before, and a shutoff into the day after.
-  barred = promised.flat_map(hours => [-1, 0, 1, 2].map(day => barred_by(hours, day, minutes)))
+  barred = promised.flat_map(hours => [-1, 0, 1, 2].map(day => barred_by(hours, day, dry_for)))
   prove every start in 0..2 * minutes_per_day {
-    is_during(start, barred) != keeps_promises(start, minutes, promised)
+    is_during(start, barred) != keeps_promises(start, dry_for, promised)
   } by {
-    prove is_during(start, barred) == is_barred(start, minutes, promised)
-    four_days_suffice(start, minutes, promised)
+    prove is_during(start, barred) == is_barred(start, dry_for, promised)
+    four_days_suffice(start, dry_for, promised)
   }
 
-  Shutoff { minutes, promised, barred: spans.joined(barred) }
+  Shutoff { minutes, refill, promised, barred: spans.joined(barred) }
 }
 
 fn barred_by(hours: Hours, day: Int, minutes: Int) -> Span {
@@ -67,20 +75,16 @@ fn barred_by(hours: Hours, day: Int, minutes: Int) -> Span {
 
 // Returns the first start, at or after `from`, that takes nobody's promised water.
 pub fn Shutoff.first_start(self, from: Int) -> Int? {
-  claim if result is some(start) { from <= start and keeps_promises(start, @minutes, @promised) }
+  claim if result is some(start) { from <= start and @may_start(start) }
   claim every other: Int {
-    if from <= other and keeps_promises(other, @minutes, @promised) {
-      result is some(start) and start <= other
-    }
+    if from <= other and @may_start(other) { result is some(start) and start <= other }
   }
 
   time = from.floor_mod(minutes_per_day)
   wait = spans.first_outside(@barred, time) - time
-  proof days_are_alike(from + wait, time + wait, @minutes, @promised)
+  proof days_are_alike(from + wait, time + wait, @minutes + @refill, @promised)
   prove every other: Int {
-    if from <= other and keeps_promises(other, @minutes, @promised) {
-      wait <= (other - from).floor_mod(minutes_per_day)
-    }
+    if from <= other and @may_start(other) { wait <= (other - from).floor_mod(minutes_per_day) }
   }
 
   if wait < minutes_per_day { from + wait } else { none }

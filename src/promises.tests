@@ -34,3 +34,10 @@ test "a shutoff that's longer than every gap between promises never starts" {
   expect Shutoff(1, [hours(0, 12), hours(12, 24)]).first_start(0) is none
   expect Shutoff(10_000, []).first_start(5) == 5
 }
+
+test "a refill may touch a promise, but not run into it" {
+  shutoff = Shutoff(40, [hours(9, 10)], refill: 20)
+  expect [480, 481].map(from => shutoff.first_start(from)) == [480, 600]
+  expect Shutoff(30, [hours(0, 1)], refill: 31).first_start(23 * 60) == 25 * 60
+  expect Shutoff(1, [hours(8, 9)], refill: each(23 * 60, 1440)).first_start(0) is none
+}
