@@ -73,10 +73,11 @@ fn run_schedule(
     (listed, promises.read(text, listed))
   })
 
-  plumbing = load(valves, text => Plumbing.read(text, corridor))
+  (plumbing, refills) =
+    load(valves, text => (Plumbing.read(text, corridor), timetable.read_refills(text)))
   (repairs, minutes) =
     load(repairs_file, text => (rounds.read_repairs(text, corridor), timetable.read_minutes(text)))
-  timing = Timing { promised, minutes, shifts: load(shifts, times.read_shifts) }
+  timing = Timing { promised, minutes, refills, shifts: load(shifts, times.read_shifts) }
 
   plan = rounds.schedule(plumbing, repairs)
   timed = timetable.for_rounds(corridor.rooms, plumbing, plan.rounds, timing)

@@ -795,6 +795,45 @@ test "a bad date, length or span is refused with its file and line" with scenari
   })
 }
 
+// The arguments are the rows of each file, without its header.
+fn with_refills(valves: [Str], repairs: [Str], hours: Str, scene: fn()) {
+  with_sample(() => {
+    write_file("rooms", "room,occupied\n101,yes\n102,no\n103,yes\n201,yes\n202,yes\n203,yes\n")
+    write_file("valves", "valve,rooms,stuck,refill\n{valves.join("\n")}\n")
+    write_file("repairs", "repair,rooms,minutes\n{repairs.join("\n")}\n")
+    write_file("shifts", "date,hours\n2027-01-11,{hours}\n")
+    scene()
+  })
+}
+
+test "a bad refill is refused, even on a valve that isn't used" with scenarios {
+  valves = ["Floor 1,101-103,no,1440", "Floor 2,201-203,yes,1441"]
+  with_refills(valves, ["Tap,101,30"], "08:00-12:00", () => {
+    expect schedule() == refusal(
+      "valves: line 3: the refill cell must be a whole number from 0 to 1440, but it's 1441"
+    )
+  })
+}
+
+test "map and plan ignore refills" with scenarios {
+  valves = ["Floor 1,101-103,no,slow", "Floor 2,201-203,no,15"]
+  with_refills(valves, ["Tap,101,30"], "08:00-12:00", () => {
+    expected = """
+      Work rounds
+        Round 1: close Floor 1
+          Water off: 101 to 103 (3 rooms)
+          Repair in 101: Tap
+
+      Notices
+        Room 101: Your water will be off for repairs during round 1.
+        Room 103: Your water will be off for repairs during round 1.
+
+      """
+    expect run_command("plan rooms valves repairs") == CommandResult { stdout: expected }
+    expect run_command("map rooms valves").exit_code == 0
+  })
+}
+
 test "a reader that goes away ends the tool with 141" with scenarios {
   with_sample(() => {
     process = start_command("map rooms valves")

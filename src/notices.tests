@@ -37,6 +37,7 @@ test "a notice's times are in time order, and those that touch are joined" {
   booked = [(0, 40), (1, 30), (2, 20), (1, 10)].map(((valve, start)) => Booking {
     round: Round { valve, repairs: [0] },
     span: Span { start, end: start + 10 },
+    refill: 0,
   })
 
   expect for_bookings(rooms, plumbing, booked) == [

@@ -9,15 +9,20 @@ import ./spans { Span, is_during }
 import ./times { Hours }
 
 pub type RepairMinutes = Int where 1 <= it <= 1440
+pub type RefillMinutes = Int where 0 <= it <= 1440
+
+const refill_column = "refill"
 
 // What's needed besides a plan.
 pub data Timing {
   promised: List<List<Hours>>,   // For each room, even a vacant one.
   minutes: List<RepairMinutes>,  // For each repair.
+  refills: List<RefillMinutes>,  // For each valve.
   shifts: List<Span>,
 }
 
-pub data Booking { round: Round, span: Span }
+// The plumber works during `span`, and the rooms stay dry for `refill` minutes after it.
+pub data Booking { round: Round, span: Span, refill: RefillMinutes }
 
 // A round that fits nowhere. It only names rooms if it would have fitted but for promises.
 pub data Miss { round: Round, minutes: Int, water_needed_in: List<RoomId> }
@@ -36,8 +41,20 @@ pub fn read_minutes(csv: Str) -> List<RepairMinutes> {
 
 fn parse_minutes(text: Str) -> RepairMinutes? { RepairMinutes.of(try text.parse_digits(10)) }
 
+pub fn read_refills(csv: Str) -> List<RefillMinutes> {
+  sheet.rows(csv, [], optional: [refill_column]).map(row => {
+    if row.is_blank(refill_column) { return 0 }
+    written = row.text(refill_column)
+    parse_refill(written) else fail row.refusal(
+      "the refill cell must be a whole number from 0 to 1440, but it's {written}"
+    )
+  })
+}
+
+fn parse_refill(text: Str) -> RefillMinutes? { RefillMinutes.of(try text.parse_digits(10)) }
+
 pub fn for_rounds(rooms: [Room], plumbing: Plumbing, work: [Round], timing: Timing) -> Timetable {
-  require timing.promised.size == rooms.size
+  require timing.promised.size == rooms.size, timing.refills.size == plumbing.valves.size
   require every round in work {
     0 <= round.valve < plumbing.valves.size
       and every id in round.repairs { 0 <= id < timing.minutes.size }
@@ -58,11 +75,14 @@ pub fn for_rounds(rooms: [Room], plumbing: Plumbing, work: [Round], timing: Timi
 
   claim never_overlap(result.booked)
 
-  // No occupied room loses water at a time when it was promised water.
+  // Only the closed valve's own refill counts.
+  claim every booking in result.booked { booking.refill == timing.refills[booking.round.valve] }
+
+  // No occupied room is without water at a time when it was promised water.
   claim every booking in result.booked {
     every id, room in rooms {
       if room.is_occupied and plumbing.valves[booking.round.valve].rooms.has(id) {
-        every minute in booking.span.start..booking.span.end {
+        every minute in booking.span.start..booking.span.end + booking.refill {
           not is_promised(minute, timing.promised[id])
         }
       }
@@ -84,7 +104,7 @@ pub fn for_rounds(rooms: [Room], plumbing: Plumbing, work: [Round], timing: Timi
 
     (round, minutes) = (work[at], shutoffs[at].minutes)
     match outcome {
-      :booked(span) => booked.push(Booking { round, span })
+      :booked(span) => booked.push(Booking { round, span, refill: timing.refills[round.valve] })
       :no_time => missed.push(Miss { round, minutes, water_needed_in: [] })
       :water_needed => missed.push(Miss { round, minutes, water_needed_in: guests[at] })
     }
@@ -99,7 +119,8 @@ fn Timing.promised_rooms(self, rooms: [Room], dry: Set<RoomId>) -> List<RoomId> 
 }
 
 fn Timing.shutoff(self, round: Round, guests: [RoomId]) -> Shutoff {
-  Shutoff(round.repairs.sum(id => @minutes[id]), guests.flat_map(id => @promised[id]))
+  minutes = round.repairs.sum(id => @minutes[id])
+  Shutoff(minutes, guests.flat_map(id => @promised[id]), @refills[round.valve])
 }
 
 spec fn is_listed(round: Round, booked: [Booking], missed: [Miss]) -> Bool {

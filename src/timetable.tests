@@ -7,8 +7,15 @@ test "a repair takes a whole number of minutes, from 1 to 1440" {
   expect read_minutes("repair,minutes\na,{bad}\n") fails BadLine { line: 2, .. }
 }
 
+test "a refill takes a whole number of minutes, from 0 to 1440, and 0 if none is given" {
+  expect read_refills("valve,Refill\na,0\n\nb, 1440\nc,\nd,020\n") == [0, 1440, 0, 20]
+  expect read_refills("valve\na\nb\n") == [0, 0]
+  bad = each("1441", "-5", "-0", "+20", "20.0", "2 0", "1_0", "slow", "99999999999999999999")
+  expect read_refills("valve,refill\na,{bad}\n") fails BadLine { line: 2, .. }
+}
+
 // The plumber works from minute 0 to 100. Room 1 is vacant, and room 3 has no promise.
-fn one_round(dry: [RoomId], minutes: [RepairMinutes]) -> Timetable {
+fn one_round(dry: [RoomId], minutes: [RepairMinutes], refill: RefillMinutes = 0) -> Timetable {
   rooms = List.filled_by(4, id => Room { name: "{id}", is_occupied: id != 1 })
   plumbing = Plumbing([Valve { name: "v", rooms: Set.of(dry), is_stuck: false, flags: [] }])
   timing = Timing {
@@ -19,6 +26,7 @@ fn one_round(dry: [RoomId], minutes: [RepairMinutes]) -> Timetable {
       [],
     ],
     minutes,
+    refills: [refill],
     shifts: [Span { start: 0, end: 100 }],
   }
 
@@ -34,4 +42,10 @@ test "a round lasts for all of its repairs, and waits only for the guests that i
 test "a round that only promises keep out names all of its guests who have one" {
   expect one_round([0, 1, 2, 3], [81]).missed[0].water_needed_in == [0, 2]
   expect one_round([0, 1, 2, 3], [101]).missed[0].water_needed_in.is_empty()
+}
+
+test "a round whose refill would break a promise is missed, with just its repairs' minutes" {
+  expect one_round([2], [30], refill: 570).booked[0].span == Span { start: 0, end: 30 }
+  miss = one_round([2], [30], refill: 571).missed[0]
+  expect miss.minutes == 30 and miss.water_needed_in == [2]
 }
