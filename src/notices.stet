@@ -69,7 +69,7 @@ pub fn for_bookings(rooms: [Room], plumbing: Plumbing, booked: [Booking]) -> Lis
 
   claim every at in 1..result.size { result[at - 1].room < result[at].room }
 
-  // A notice gives exactly the minutes when its room's water is off.
+  // A notice gives exactly the minutes when its room has no water, refills included.
   claim every notice in result {
     every minute: Int {
       is_during(minute, notice.times) == is_off(notice.room, minute, booked, plumbing)
@@ -86,15 +86,16 @@ fn times_of(rounds: [Int], booked: [Booking]) -> List<Span> {
   claim are_apart(result)
   claim every minute: Int {
     is_during(minute, result) == any at, booking in booked {
-      rounds.has(at) and booking.span.start <= minute < booking.span.end
+      rounds.has(at) and booking.span.start <= minute < booking.span.end + booking.refill
     }
   }
 
-  spans.joined(rounds.map(at => booked[at].span))
+  spans.joined(rounds.map(at => booked[at].dry_span()))
 }
 
 spec fn is_off(room: RoomId, minute: Int, booked: [Booking], plumbing: Plumbing) -> Bool {
   any booking in booked {
-    is_dry(room, booking.round, plumbing) and booking.span.start <= minute < booking.span.end
+    is_dry(room, booking.round, plumbing)
+      and booking.span.start <= minute < booking.span.end + booking.refill
   }
 }

@@ -5,6 +5,7 @@ import ./notices { Notice, TimedNotice }
 import ./plumbing { Plumbing, ValveId }
 import ./ranges { Flag }
 import ./rounds { Repair, RepairId, Round, Schedule }
+import ./spans { Span }
 import ./spelling
 import ./times
 import ./timetable { Booking, Miss, Timetable }
@@ -50,6 +51,11 @@ pub fn timed_plan(
   for at, booking in timed.booked {
     work.push(round_title(plumbing, at, booking.round))
     work.push("  When: {times.span_text(booking.span)}")
+    if booking.refill > 0 {
+      refill = Span { start: booking.span.end, end: booking.dry_span().end }
+      work.push("  Refill: {times.span_text(refill)}")
+    }
+
     for line in round_details(corridor, plumbing, repairs, booking.round) { work.push("  {line}") }
   }
 

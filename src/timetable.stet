@@ -24,6 +24,8 @@ pub data Timing {
 // The plumber works during `span`, and the rooms stay dry for `refill` minutes after it.
 pub data Booking { round: Round, span: Span, refill: RefillMinutes }
 
+pub fn Booking.dry_span(self) -> Span { Span { start: @span.start, end: @span.end + @refill } }
+
 // A round that fits nowhere. It only names rooms if it would have fitted but for promises.
 pub data Miss { round: Round, minutes: Int, water_needed_in: List<RoomId> }
 
