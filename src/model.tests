@@ -39,7 +39,7 @@ pub fn Hotel.written(self, span: Span) -> Text {
   if @is_backwards(span) { "{high}-{low}" } else { "{low}-{high}" }
 }
 
-fn Hotel.valves(self) -> List<Int> { List.filled_by(@tags.size, valve => valve) }
+pub fn Hotel.valves(self) -> List<Int> { List.filled_by(@tags.size, valve => valve) }
 
 fn Tag.spans(self) -> List<Span> {
   if @second is some(more) { [@span, more] } else { [@span] }
@@ -273,21 +273,15 @@ pub fn Hotel.is_occupied(self, room: Int) -> Bool { not @vacant.any(each => each
 
 pub fn Hotel.room_row(self, room: Int) -> Text { "{@name(room)},{yes_or_no(@is_occupied(room))}" }
 
-pub fn Hotel.valve_file(self) -> Text {
-  var text = "valve,rooms,stuck\n"
-  for at, tag in @tags {
-    text.add(
-      "v{at},{tag.spans().map(span => @written(span)).join(";")},{yes_or_no(tag.is_stuck)}\n"
-    )
-  }
-
-  text
+pub fn Hotel.valve_row(self, valve: Int) -> Text {
+  tag = @tags[valve]
+  "v{valve},{tag.spans().map(span => @written(span)).join(";")},{yes_or_no(tag.is_stuck)}"
 }
 
 pub fn check(program: concurrent fn() -> u8, hotel: Hotel) {
-  var rooms = "room,occupied\n", repairs = "repair,rooms\n"
+  var rooms = "room,occupied\n", valves = "valve,rooms,stuck\n", repairs = "repair,rooms\n"
   for room in hotel.rooms().reversed() { rooms.add("{hotel.room_row(room)}\n") }
-  valves = hotel.valve_file()
+  for valve in hotel.valves() { valves.add("{hotel.valve_row(valve)}\n") }
   for at, repair in hotel.repairs { repairs.add("r{at},{hotel.written(repair)}\n") }
   files = [("rooms", rooms.bytes), ("valves", valves.bytes), ("repairs", repairs.bytes)]
   scenarios.run(program, autostart: false, files: files, () => {

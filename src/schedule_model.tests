@@ -3,9 +3,12 @@
 import server/scenarios { CommandResult, run_command }
 import ./model { Hotel, Number, first_section, section }
 
-const day_names: [Str; 4] = ["Mon 2028-02-28", "Tue 2028-02-29", "Wed 2028-03-01", "Thu 2028-03-02"]
+const day_names: [Str; 5] = [
+  "Mon 2028-02-28", "Tue 2028-02-29", "Wed 2028-03-01", "Thu 2028-03-02", "Fri 2028-03-03",
+]
+
 const day_length = 1440
-const horizon = 4 * day_length
+const horizon = 5 * day_length
 
 pub type Day = Int where 0 <= it <= 2
 pub type Step = Int where 0 <= it <= 11
@@ -17,9 +20,14 @@ pub data Hours { from: Time, to: Time } where from != to
 pub data Shift { day: Day, hours: Hours }
 pub data Promise { room: Number, hours: Hours }
 
-// The repairs take their lengths from `lengths` in turn.
-pub data Week { shifts: List<Shift>, promises: List<Promise>, lengths: List<Time> }
-  where lengths.size > 0
+// The repairs take their lengths from `lengths` in turn. Valves past the end of `refills` have a
+// blank cell.
+pub data Week {
+  shifts: List<Shift>,
+  promises: List<Promise>,
+  lengths: List<Time>,
+  refills: List<Time>,
+} where lengths.size > 0
 
 fn Time.minute(self) -> Int { (@step * 120 + @nudge + day_length) % day_length }
 
@@ -41,6 +49,8 @@ fn Week.length(self, repair: Int) -> Int {
   max(drawn.step * 60 + drawn.nudge, 1)
 }
 
+fn Week.refill(self, valve: Int) -> Int { @refills.get(valve)?.minute() else 0 }
+
 fn Week.round_length(self, valve: Int, choices: [Int?]) -> Int {
   List.filled_by(choices.size, at => if choices[at] == valve { @length(at) } else { 0 }).sum()
 }
@@ -51,15 +61,14 @@ fn Week.promises_behind(self, valve: Int, hotel: Hotel) -> List<Promise> {
   )
 }
 
-// Returns the start of the first `length` minutes in a row that are all usable.
-fn first_run(length: Int, is_usable: fn(Int) -> Bool) -> Int? {
-  var run = 0
-  for minute in 0..horizon {
-    run = if is_usable(minute) { run + 1 } else { 0 }
-    if run == length { return minute + 1 - length }
+// Returns, for each start, how many minutes in a row are usable.
+fn runs(is_usable: fn(Int) -> Bool) -> List<Int> {
+  var ahead = List.filled(horizon + 1, 0)
+  for minute in reverse 0..horizon {
+    if is_usable(minute) { ahead[minute] = ahead[minute + 1] + 1 }
   }
 
-  none
+  ahead
 }
 
 // `closed_at` has the valve that's closed in each minute.
@@ -72,11 +81,13 @@ fn Week.place(self, hotel: Hotel, choices: [Int?]) -> Placing {
   for valve in hotel.closed(choices).sorted_by(each => -@round_length(each, choices)) {
     length = @round_length(valve, choices)
     promised = @promises_behind(valve, hotel).map(promise => promise.hours)
-    is_free = List.filled_by(horizon, minute => at_work[minute] and closed_at[minute] is none)
-    if first_run(length, minute => is_free[minute] and not is_needed(minute, promised))
-        is some(start) {
+    free = runs(minute => at_work[minute] and closed_at[minute] is none)
+    unneeded = runs(minute => not is_needed(minute, promised))
+    dry_for = length + @refill(valve)
+    fits = List.filled_by(horizon, minute => free[minute] >= length and unneeded[minute] >= dry_for)
+    if fits.find(true) is some(start) {
       for minute in start..start + length { closed_at[minute] = valve }
-    } else if first_run(length, minute => is_free[minute]) is not none {
+    } else if free.any(run => run >= length) {
       kept_out_by_promises.push(valve)
     }
   }
@@ -89,13 +100,26 @@ fn is_needed(minute: Int, promised: [Hours]) -> Bool {
   promised.any(hours => hours.include(minute, today) or hours.include(minute, today - 1))
 }
 
-// Words each unbroken stretch in which one of these valves is closed.
-fn Placing.stretches(self, valves: [Int]) -> Text {
-  is_off = @closed_at.map(closed => closed is some(valve) and valves.has(valve))
+fn Placing.while_closed(self, valves: [Int]) -> List<Bool> {
+  @closed_at.map(closed => closed is some(valve) and valves.has(valve))
+}
+
+fn Placing.while_refilling(self, valves: [Int], week: Week) -> List<Bool> {
+  var is_refilling = List.filled(horizon, false)
+  for valve in valves {
+    last = @closed_at.find_last_where(closed => closed == valve) else panic("it was placed")
+    for minute in 1..=week.refill(valve) { is_refilling[last + minute] = true }
+  }
+
+  is_refilling
+}
+
+// Words each unbroken stretch of minutes.
+fn stretches(is_off: [Bool]) -> Text {
   var text = "", end = 0
   while is_off[end..].find(true) is some(wait) {
     start = end + wait
-    end = start + (is_off[start..].find(false) else panic("no shift reaches the last minute"))
+    end = start + (is_off[start..].find(false) else panic("no refill reaches the last minute"))
     if text != "" {
       text.add(if is_off[end..].has(true) { ", " } else { " and " })
     }
@@ -137,14 +161,18 @@ fn Week.expected(self, hotel: Hotel) -> CommandResult {
   placed = hotel.closed(choices).filter(valve => placing.closed_at.has(valve))
   var work = List<Text>(), timetable = List<Text>(), notices = List<Text>()
   for round, valve in placed {
-    when = placing.stretches([valve])
+    when = stretches(placing.while_closed([valve]))
     work.extend(["Round {round + 1}: close v{valve}", "  When: {when}"])
+    refill = stretches(placing.while_refilling([valve], self))
+    if refill != "" { work.push("  Refill: {refill}") }
     work.append(hotel.round_details(valve, choices))
     timetable.push("{when}: round {round + 1}, close v{valve}")
   }
 
   for room in hotel.rooms().filter(each => hotel.is_occupied(each)) {
-    when = placing.stretches(placed.filter(valve => hotel.dry(valve).has(room)))
+    own = placed.filter(valve => hotel.dry(valve).has(room))
+    (closed, refilling) = (placing.while_closed(own), placing.while_refilling(own, self))
+    when = stretches(List.filled_by(horizon, minute => closed[minute] or refilling[minute]))
     if when != "" {
       notices.push("Room {hotel.name(room)}: Your water will be off for repairs on {when}.")
     }
@@ -168,7 +196,12 @@ pub fn check(program: concurrent fn() -> u8, hotel: Hotel, week: Week) {
     rooms.add("{hotel.room_row(room)},{own.map(promise => promise.hours.written()).join(";")}\n")
   }
 
-  valves = hotel.valve_file()
+  var valves = "valve,rooms,stuck,refill\n"
+  for valve in hotel.valves() {
+    refill = if valve < week.refills.size { "{week.refill(valve)}" } else { "" }
+    valves.add("{hotel.valve_row(valve)},{refill}\n")
+  }
+
   var repairs = "repair,rooms,minutes\n", shifts = "date,hours\n"
   for at, repair in hotel.repairs {
     repairs.add("r{at},{hotel.written(repair)},{week.length(at)}\n")
