@@ -84,6 +84,8 @@ pub fn Corridor.new(listed: [Room]) -> Corridor {
   }
 }
 
+pub const room_columns: [Str; 2] = ["room", "occupied"]
+
 pub fn Corridor.read(csv: Str) -> Corridor {
   claim if succeeds {
     every order: Order {
@@ -92,7 +94,7 @@ pub fn Corridor.read(csv: Str) -> Corridor {
   }
 
   var listed = List<Room>(), names = Set<Text>()
-  for row in sheet.rows(csv, ["room", "occupied"]) {
+  for row in sheet.rows(csv, room_columns) {
     invariant every room in listed { names.has(room.name) }
 
     name = row.text("room")

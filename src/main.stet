@@ -6,8 +6,8 @@
 import cli
 import io
 import system
-import ./corridor { Corridor }
-import ./plumbing { Plumbing }
+import ./corridor { Corridor, room_columns }
+import ./plumbing { Plumbing, valve_columns }
 import ./promises
 import ./report
 import ./rounds
@@ -70,11 +70,17 @@ fn run_schedule(
 ) -> Bool {
   (corridor, promised) = load(rooms, text => {
     listed = Corridor.read(text)
-    (listed, promises.read(text, listed))
+    by_room = promises.read(text, listed)
+    warn_if_mistyped(rooms, text, room_columns, promises.column)
+    (listed, by_room)
   })
 
-  (plumbing, refills) =
-    load(valves, text => (Plumbing.read(text, corridor), timetable.read_refills(text)))
+  (plumbing, refills) = load(valves, text => {
+    found = (Plumbing.read(text, corridor), timetable.read_refills(text))
+    warn_if_mistyped(valves, text, valve_columns, timetable.refill_column)
+    found
+  })
+
   (repairs, minutes) =
     load(repairs_file, text => (rounds.read_repairs(text, corridor), timetable.read_minutes(text)))
   timing = Timing { promised, minutes, refills, shifts: load(shifts, times.read_shifts) }
@@ -83,6 +89,14 @@ fn run_schedule(
   timed = timetable.for_rounds(corridor.rooms, plumbing, plan.rounds, timing)
   print(report.timed_plan(corridor, plumbing, repairs, plan.unplanned, timed))
   plan.unplanned.is_empty() and timed.missed.is_empty()
+}
+
+fn warn_if_mistyped(file: cli.File, text: Str, columns: [Str], optional: Str) {
+  strays = sheet.stray_headings(text, columns, optional)
+  if strays.is_empty() { return }
+  quoted = strays.map(heading => "\"{heading}\"").join(", ")
+  message = "{file}: there's no column named {optional}; ignoring {quoted}"
+  Log.line("shutoff: warning: {system.unquoted_line(message)}")
 }
 
 fn main() -> u8 {

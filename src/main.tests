@@ -985,6 +985,81 @@ test "map and plan ignore refills" with scenarios {
   })
 }
 
+const one_tap = """
+  Work rounds
+    Round 1: close Floor 1
+      When: Mon 2027-01-11 08:00 to 08:30
+      Water off: 101 to 103 (3 rooms)
+      Repair in 101: Tap
+
+  Timetable
+    Mon 2027-01-11 08:00 to 08:30: round 1, close Floor 1
+
+  Notices
+    Room 101: Your water will be off for repairs on Mon 2027-01-11 08:00 to 08:30.
+    Room 103: Your water will be off for repairs on Mon 2027-01-11 08:00 to 08:30.
+
+  """
+
+fn with_one_tap(scene: fn()) {
+  with_refills(["Floor 1,101-103,no,", "Floor 2,201-203,no,"], ["Tap,101,30"], "08:00-12:00", scene)
+}
+
+test "a mistyped refill heading gets a warning, and the report is the same" with scenarios {
+  with_one_tap(() => {
+    write_file(
+      "valves",
+      "valve,rooms,stuck,refil mins\nFloor 1,101-103,no,20\nFloor 2,201-203,no,15\n",
+    )
+    expect schedule() == CommandResult {
+      stdout: one_tap,
+      stderr: "shutoff: warning: valves: there's no column named refill; ignoring \"refil mins\"\n",
+    }
+  })
+}
+
+test "a mistyped needs water heading gets a warning, and the report is the same" with scenarios {
+  with_one_tap(() => {
+    rooms = """
+      room,occupied,need water
+      101,yes,
+      102,no,
+      103,yes,
+      201,yes,19:00-23:00
+      202,yes,
+      203,yes,
+
+      """
+    write_file("rooms", rooms)
+    expect schedule() == CommandResult {
+      stdout: one_tap,
+      stderr: "shutoff: warning: rooms: there's no column named needs water; ignoring \"need water\"\n",
+    }
+  })
+}
+
+test "each file's warning is one line, from schedule alone, until the column is added"
+    with scenarios {
+  with_one_tap(() => {
+    write_file("rooms", "Guest,room,,occupied,\"needs\nwater\"\nAnn,101,,yes,\n")
+    write_file("valves", "valve,rooms,stuck,needs water\nBath,101,no,\n")
+    write_file("repairs", "repair,rooms,minutes,notes\nTap,101,30,\n")
+    write_file("shifts", "date,hours,notes\n2027-01-11,08:00-12:00,\n")
+    expected = """
+      shutoff: warning: rooms: there's no column named needs water; ignoring "Guest", "needs\\x0awater"
+      shutoff: warning: valves: there's no column named refill; ignoring "needs water"
+
+      """
+    warned = schedule()
+    expect warned.exit_code == 0 and warned.stderr == expected
+    expect run_command("map rooms valves").stderr == ""
+    expect run_command("plan rooms valves repairs").stderr == ""
+    write_file("rooms", "Guest,room,occupied,Needs Water\nAnn,101,yes,\n")
+    write_file("valves", "valve,rooms,stuck,needs water,refill\nBath,101,no,,\n")
+    expect schedule() == CommandResult { stdout: warned.stdout }
+  })
+}
+
 test "a reader that goes away ends the tool with 141" with scenarios {
   with_sample(() => {
     process = start_command("map rooms valves")

@@ -49,9 +49,11 @@ pub spec fn is_index_of(by_room: Map<RoomId, Set<ValveId>>, valves: [Valve]) -> 
   }
 }
 
+pub const valve_columns: [Str; 3] = ["valve", "rooms", "stuck"]
+
 pub fn Plumbing.read(csv: Str, corridor: Corridor) -> Plumbing {
   var valves = List<Valve>(), names = Set<Text>()
-  for row in sheet.rows(csv, ["valve", "rooms", "stuck"]) {
+  for row in sheet.rows(csv, valve_columns) {
     name = row.text("valve")
     if not names.add(name) { fail row.refusal("valve {name} is listed twice") }
     tag = ranges.expand(corridor, row.text("rooms"))

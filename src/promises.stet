@@ -4,7 +4,7 @@ import ./sheet
 import ./spans { Span, are_apart, is_during }
 import ./times { Hours, minutes_per_day }
 
-const column = "needs water"
+pub const column = "needs water"
 
 // Returns each room's promises, in corridor order. The corridor was read from the same text.
 pub fn read(csv: Str, corridor: Corridor) -> List<List<Hours>> {

@@ -8,14 +8,9 @@ pub type Row { line: Int, cells: Map<Text, Text> }
 
 // Leaves out rows that are wholly blank, which spreadsheets often add. An `optional` column that's
 // absent is read as blank.
-pub fn rows(text: Str, columns: [Str], optional: [Str] = []) -> List<Row> {
-  read_rows(text, columns, optional) catch csv.ParseError(e) {
-    fail BadLine { line: e.line, problem: "{e.kind.message()}" }
-  }
-}
-
+//
 // This doesn't use csv.named_reader, which would also judge blank rows and the other columns.
-fn read_rows(text: Str, columns: [Str], optional: [Str]) -> List<Row> {
+pub fn rows(text: Str, columns: [Str], optional: [Str] = []) -> List<Row> {
   var reader = csv.reader(text, ',')
   header = next_filled(edit reader) else Line { number: 1, cells: [] }
   var positions = Map<Text, Int?>()
@@ -45,16 +40,31 @@ fn read_rows(text: Str, columns: [Str], optional: [Str]) -> List<Row> {
   found
 }
 
+// Returns the headings that might have been meant as `optional`. If it's absent, those are all that
+// aren't blank or among `columns`.
+pub fn stray_headings(text: Str, columns: [Str], optional: Str) -> List<Text> {
+  var reader = csv.reader(text, ',')
+  header = next_filled(edit reader) else return []
+  if header.position_of(optional) is not none { return [] }
+  header.cells.filter(heading => not heading.is_empty() and not columns.has(heading.lower_ascii()))
+}
+
 data Line { number: Int, cells: List<Text> }
 
 // Returns the next row that isn't blank, with its cells trimmed.
 fn next_filled(edit reader: csv.Reader) -> Line? {
-  while reader.next() {
+  while advance(edit reader) {
     line = Line { number: reader.line, cells: reader.row.map(cell => unicode.trim(cell)) }
     if line.cells.any(cell => not cell.is_empty()) { return line }
   }
 
   none
+}
+
+fn advance(edit reader: csv.Reader) -> Bool {
+  reader.next() catch csv.ParseError(e) {
+    fail BadLine { line: e.line, problem: "{e.kind.message()}" }
+  }
 }
 
 fn Line.position_of(self, column: Str) -> Int? {

@@ -36,6 +36,16 @@ test "an optional column is blank if it's absent, and is refused if it's there t
   expect rows("name,note,note\n", ["name"], optional: ["note"]) fails BadLine { line: 1, .. }
 }
 
+test "other headings are stray only if the optional column is absent, and they aren't blank" {
+  expect stray_headings(",\n Nose ,NAME,, \u{a0},x y\n", ["name"], "note") == ["Nose", "x y"]
+  header = each("", "Name", "name,, ", "name,nose, Note ")
+  expect stray_headings("{header}\n", ["name"], "note").is_empty()
+}
+
+test "a quote that's never closed is refused with its line" {
+  expect names("name\n1\n\"2") fails BadLine { line: 3, .. }
+}
+
 test "a blank row is skipped, whatever its length, and even above the header" {
   expect names("name,x,y\n1,a,b\n{each("  ", ",", ",,,")}\n2,a,b\n") == ["1", "2"]
   expect names(",\nname,x\n1,a\n") == ["1"]

@@ -11,7 +11,7 @@ import ./times { Hours }
 pub type RepairMinutes = Int where 1 <= it <= 1440
 pub type RefillMinutes = Int where 0 <= it <= 1440
 
-const refill_column = "refill"
+pub const refill_column = "refill"
 
 // What's needed besides a plan.
 pub data Timing {
