@@ -130,6 +130,17 @@ test "the sample's longest round waits for a guest's promised water" with scenar
   })
 }
 
+test "the sample's second floor takes 20 minutes to refill" with scenarios {
+  with_sample(() => {
+    found = schedule()
+    expect found.stderr == "" and found.stdout.count("Refill:") == 1
+    expect found.stdout.contains("Refill: Mon 2027-01-11 16:30 to 16:50\n")
+    expect found.stdout.contains(
+      "Room 209: Your water will be off for repairs on Mon 2027-01-11 13:00 to 16:50.\n"
+    )
+  })
+}
+
 test "a repair that can't be planned is listed with the reason, and the rest go ahead"
     with scenarios {
   with_sample(() => {
