@@ -16,14 +16,20 @@ pub fn book_all(shutoffs: [Shutoff], shifts: [Span]) -> List<Outcome> {
 
   claim never_overlap(result)
 
+  // A refill takes none of the plumber's time. Only the shifts, its own promises and the work of
+  // others can hold a shutoff back, or keep it out.
+  claim every id, shutoff in shutoffs { never_waits(id, shutoff, shifts, result) }
+
   turns = List.filled_by(shutoffs.size, id => id).sorted_by(id => (-shutoffs[id].minutes, id))
   var diary = Diary(shifts), outcomes = List.filled(shutoffs.size, Outcome.no_time)
-  for id in turns {
+  for at, id in turns {
     invariant every minute: Int {
-      if diary.is_free(minute) {
-        is_during(minute, shifts) and every outcome in outcomes { not outcome.takes(minute) }
-      }
+      diary.is_free(minute)
+        == (is_during(minute, shifts) and every outcome in outcomes { not outcome.takes(minute) })
     }
+
+    invariant every waiting in turns[at..] { outcomes[waiting] is :no_time }
+    invariant every done in turns[..at] { never_waits(done, shutoffs[done], shifts, outcomes) }
 
     outcome = diary.book(shutoffs[id])
     prove every other in outcomes { not outcome.overlaps(other) } by {
@@ -49,6 +55,21 @@ spec fn Outcome.overlaps(self, other: Outcome) -> Bool {
 spec fn never_overlap(outcomes: [Outcome]) -> Bool {
   every id, outcome in outcomes {
     every other in outcomes[..id] { not outcome.overlaps(other) }
+  }
+}
+
+// The plumber is on a shift, and isn't working on any other shutoff.
+spec fn is_spare(minute: Int, id: Int, shifts: [Span], outcomes: [Outcome]) -> Bool {
+  is_during(minute, shifts) and every at, other in outcomes { at == id or not other.takes(minute) }
+}
+
+spec fn never_waits(id: Int, shutoff: Shutoff, shifts: [Span], outcomes: [Outcome]) -> Bool {
+  every start: Int {
+    if shutoff.may_start(start) and every minute in start..start + shutoff.minutes {
+      is_spare(minute, id, shifts, outcomes)
+    } {
+      outcomes.get(id) is some(:booked(span)) and span.start <= start
+    }
   }
 }
 
