@@ -97,6 +97,8 @@ pub fn for_rounds(rooms: [Room], plumbing: Plumbing, work: [Round], timing: Timi
   var booked = List<Booking>(), missed = List<Miss>()
   for at, outcome in outcomes {
     invariant booked.size + missed.size == at
+
+    // Each round so far is in one of the lists, and each booking has its own round's outcome.
     invariant every round in work[..at] { is_listed(round, booked, missed) }
     invariant every booking in booked {
       any id in 0..at {
