@@ -29,14 +29,15 @@ doesn't exist, find out where the valve's pipe really ends, and put that room in
 
 Each round closes one valve, which is opened again before the next round.
 
-`schedule` does what `plan` does, with days and times. Room 209 needs water until 12:30, so it prints:
+`schedule` does what `plan` does, with days and times. Room 209 needs water until 12:30, and Floor 2
+takes 20 minutes to refill, so it prints:
 
     Timetable
       Mon 2027-01-11 08:00 to 08:45: round 2, close Floor 1
       Mon 2027-01-11 08:45 to 09:05: round 1, close Annex
       Mon 2027-01-11 13:00 to 16:30: round 3, close Floor 2
 
-    Room 209: Your water will be off for repairs on Mon 2027-01-11 13:00 to 16:30.
+    Room 209: Your water will be off for repairs on Mon 2027-01-11 13:00 to 16:50.
 
 ## The files
 They're CSV in UTF-8, with a header. Other columns and blank rows are ignored.
@@ -84,6 +85,7 @@ report is still complete. It's 2 for bad input, 3 if output was lost, and otherw
 | File | Columns |
 |-|-|
 | Rooms | `needs water`: spans when the guest is promised water, every day. It may be blank or absent |
+| Valves | `refill`: the minutes that its rooms stay dry after its round, from 0 to 1440, in digits alone. Blank or absent means 0 |
 | Repairs | `minutes`, a whole number from 1 to 1440 |
 | Shifts | `date`, from 2000 to 2099, as in 2027-01-11, and the plumber's `hours`: spans that start then |
 
@@ -94,11 +96,30 @@ valid, but restrict nothing.
 
 A round lasts the sum of its repairs' minutes, and is never split. The longest is placed first, with
 ties in `plan`'s order. Each takes the earliest start at which it's within a shift, overlaps no round
-that's been placed, and takes no promised water. It may touch a round or a promise.
+that's been placed, and takes no promised water, even during its refill. It may touch a round or a
+promise.
+
+Only the closed valve's own refill counts. The plumber doesn't wait for it, so the next round may start
+at once, and it may run past the end of a shift. A round's length, its "When" and the timetable are
+the plumber's working time. A refill that isn't 0 has its own line:
+
+    Round 3: close Floor 2
+      When: Mon 2027-01-11 13:00 to 16:30
+      Refill: Mon 2027-01-11 16:30 to 16:50
+
+Notices include refills, and a room's times that touch or overlap are joined.
 
 A round that fits nowhere gets no number and causes no notice, so the others' numbers may differ from
 `plan`'s. Its repairs go under "Not planned". If it would have fitted but for promises, "Water is
 needed in" lists all of its occupied rooms that have one.
+
+If the rooms file has no `needs water` column, or the valves file no `refill`, and it has other headings
+that `schedule` ignores, one of them may be mistyped. So a line on standard error names them:
+
+    shutoff: warning: valves.csv: there's no column named refill; ignoring "refil mins"
+
+Blank headings don't count, and the report and the exit code are the same. Adding the column, even
+blank, ends the warning.
 
 ## Limits
 - 201-218 leaves out 218A, and nothing is flagged if another tag covers it. Write 201-218A if you mean
@@ -158,29 +179,36 @@ is only tested. So is which flags mean doubt, apart from those named here.
 - A valve's feeder is the smallest trusted valve that covers its rooms and more.
 
 ### Schedules
-These start from the plan's rounds, and from the shifts, promises and repairs' lengths as numbers of
-minutes. Reading those, and writing minutes as days and times, are only tested.
+These start from the plan's rounds, and from the shifts, promises, refills and repairs' lengths as
+numbers of minutes. Reading those, and writing minutes as days and times, are only tested.
 
 - Every round that gets a time lies within the plumber's shifts, lasts exactly as long as its repairs
   need, and overlaps no other.
-- No occupied room loses water in a minute when it was promised water, on any date.
+- A round's refill is that of the valve that it closes.
+- No occupied room is without water in a minute when it was promised water, on any date, refills
+  included.
 - Exactly the occupied rooms that lose water get a notice, one each and in corridor order. It gives
-  exactly the minutes when that room's water is off, in time order, with times that touch joined.
+  exactly the minutes when that room has no water, refills included, in time order, with times that
+  touch or overlap joined.
 - Each of the plan's rounds either gets a time or is recorded as fitting nowhere.
-- Given the free time, a length and some promises, the search finds the earliest start that fits, if
-  there is one. Otherwise it blames the promises exactly when there was a free time long enough.
+- Given the free time, a length, a refill and some promises, the search finds the earliest start that
+  fits, if there is one. Otherwise it blames the promises exactly when there was a free time long enough
+  for the work.
+- A refill takes none of the plumber's time. Given each round's length, refill and promises, nothing
+  delays a round or keeps it out but those promises, the shifts and other rounds' working time.
 
 That the longest round goes first, that no other room's promise holds a round back, which rooms "Water
 is needed in" lists, and that the rounds stay in corridor order are only tested.
 
 ## What's only tested
-Besides what's named above: reading the files, all of the printing, and the exit codes.
+Besides what's named above: reading the files, the warning on headings, all of the printing, and the
+exit codes.
 
 - All that `map` and `plan` print, and their exit codes, are compared with a separate, slow model on
   generated hotels of up to seven rooms, named like 9, 09, 3A, B-9 or 2-10 (src/model.tests). Their
   padding is even, so a round's "Check the tag" and "Check the rooms" are tested by examples.
 - All that `schedule` prints, and its exit code, is compared with a model that goes minute by minute, on
-  those hotels with three days of shifts (src/schedule_model.tests).
+  those hotels with refills and three days of shifts (src/schedule_model.tests).
 - A range's rooms, missing ends, padding flag and doubt are compared with a second model, on hotels
   that mix letters, dashes and zeros (src/range_model.tests). It has its own statement of
   `strverscmp`'s order, which is also compared with the C code's on short names.
