@@ -137,6 +137,9 @@ blank, ends the warning.
 ## What's proved
 The proofs are about runs that finish. They don't rule out a crash.
 
+Below, a room loses water when the closed valve's tag covers it. If a tag leaves out a room that's
+really on its pipe, as 201-218 leaves out 218A, that guest gets no notice, and may lose promised water.
+
 ### Ranges
 These assume that the C code's answers all agree with one order of names. That they do, and that it's
 `strverscmp`'s order, is only tested.
@@ -154,13 +157,13 @@ These assume that the C code's answers all agree with one order of names. That t
   a flag names that room.
 - If just one reading of a range has real rooms at both ends, that's the one that's used.
 
-They stop at the spelling. Cutting a tag at its commas and dashes, dropping a name's zeros, and
-whether two names' paddings clash are only tested. So are the choice of a reading when an end is
-missing, the table's other flags, and that a good tag gets no flag.
+Cutting a tag at its commas and dashes, dropping a name's zeros, and deciding whether two names'
+paddings clash are only tested. So are the choice of a reading when an end is missing, the other flags
+in the table of problems, and that a good tag gets no flag.
 
 ### Plans
-These start from the rooms and flags of each valve and repair. Passing those on from each file's row
-is only tested. So is which flags mean doubt, apart from those named here.
+These take the rooms and flags of each valve and repair as given. That they're the ones from its own
+row of the file is only tested. So is which flags mean doubt, apart from those named here.
 
 - No valve that's flagged for a missing end or for running backwards is closed, and no such repair is
   planned.
@@ -191,14 +194,20 @@ numbers of minutes. Reading those, and writing minutes as days and times, are on
   exactly the minutes when that room has no water, refills included, in time order, with times that
   touch or overlap joined.
 - Each of the plan's rounds either gets a time or is recorded as fitting nowhere.
-- Given the free time, a length, a refill and some promises, the search finds the earliest start that
-  fits, if there is one. Otherwise it blames the promises exactly when there was a free time long enough
-  for the work.
-- A refill takes none of the plumber's time. Given each round's length, refill and promises, nothing
-  delays a round or keeps it out but those promises, the shifts and other rounds' working time.
 
-That the longest round goes first, that no other room's promise holds a round back, which rooms "Water
-is needed in" lists, and that the rounds stay in corridor order are only tested.
+Two more rules are proved only for the search that picks the times:
+
+- A round takes the earliest free start that keeps its promises, if there is one. If there's none,
+  promises are blamed exactly when there was a free time long enough for the work.
+- A refill takes none of the plumber's time. Nothing delays a round or keeps it out but the shifts,
+  other rounds' working time and its own promises.
+
+That the search is given all of the shifts and no extra promise or refill, and that its answers reach
+the timetable, are only tested. So the proofs alone don't rule out a round that starts later than it
+could, or that's left unplanned though it would fit.
+
+That the longest round goes first, when "Water is needed in" appears and which rooms it lists, and that
+the rounds stay in corridor order are only tested too.
 
 ## What's only tested
 Besides what's named above: reading the files, the warning on headings, all of the printing, and the
