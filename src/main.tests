@@ -464,6 +464,66 @@ test "bad input is refused before anything is printed" with scenarios {
   })
 }
 
+const ditto_problem = "a quote may be a ditto mark, since its cell has several lines and begins with a line break or a comma"
+
+test "ditto marks can't make a room, a valve, a repair or a shift vanish" with scenarios {
+  with_sample(() => {
+    write_file(
+      "shifts",
+      "date,hours,who\n2027-01-11,8:00-9:00,Al\n2027-01-12,8:00-9:00,\"\n2027-01-13,8:00-17:00,\"\n",
+    )
+    expect schedule() == refusal("shifts: line 3: {ditto_problem}")
+
+    write_file("repairs", "repair,rooms\nTap,101\n\",102\n\",103\n")
+    expect run_command("plan rooms valves repairs") == refusal("repairs: line 3: {ditto_problem}")
+
+    write_file(
+      "valves",
+      "valve,where,rooms,stuck\r\nFloor 1,basement,101-103,no\r\nEast,\",101-102,no\r\nWest,\",102-103,no\r\n",
+    )
+    expect run_command("map rooms valves") == refusal("valves: line 3: {ditto_problem}")
+
+    write_file(
+      "rooms",
+      "room,occupied,notes\n100,yes,long stay\n101,yes,\"\n102,yes,\"\n103,yes,\n",
+    )
+    for command in ["map rooms valves", "plan rooms valves repairs"] {
+      expect run_command(command) == refusal("rooms: line 3: {ditto_problem}")
+    }
+
+    expect schedule() == refusal("rooms: line 3: {ditto_problem}")
+  })
+}
+
+test "a note may have several lines, begin with a comma, or be a quoted ditto mark" with scenarios {
+  with_sample(() => {
+    rooms = """
+      room,occupied,needs water,notes
+      101,yes,1:00-5:00,"Long stay,
+      has a dog"
+      102,yes,,
+      201,yes,,", see desk"
+      202,yes,,"\"\""
+
+      """
+    write_file("rooms", rooms)
+    write_file("valves", "valve,rooms,stuck\nMain,101-202,no\nRiser,101; 201,no\n")
+    write_file("repairs", "repair,rooms\n\"Tap, cold\",201\n")
+    expected = """
+      Work rounds
+        Round 1: close Riser
+          Water off: 101, 201 (2 rooms)
+          Repair in 201: Tap, cold
+
+      Notices
+        Room 101: Your water will be off for repairs during round 1.
+        Room 201: Your water will be off for repairs during round 1.
+
+      """
+    expect run_command("plan rooms valves repairs") == CommandResult { stdout: expected }
+  })
+}
+
 fn with_two_floors(scene: fn()) {
   with_sample(() => {
     write_file("rooms", "room,occupied\n101,yes\n102,no\n201,yes\n202,yes\n203,no\n")
