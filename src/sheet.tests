@@ -87,3 +87,34 @@ test "other columns and blank rows never change what's read" (
 
   expect rows(text, ["name"]).map(row => (row.line, row.text("name"))) == expected
 }
+
+table Typed   | text: Str {
+  word        | "a"
+  ditto       | "\""
+  loose_ditto | "\" \t\u{a0}"
+  long_note   | "\"a,\nb\""
+}
+
+// Random files nearly always have a quote that's never closed, so this tries every small one.
+test "wherever ditto marks are typed, even in the header, each row is read or the file is refused" {
+  line_end = each("\n", "\r\n")
+  var files: List<List<Typed>> = [[]]
+  for _ in 0..6 {
+    files = files.flat_map(cells => Typed.all.map(cell => cells + [cell]))
+  }
+
+  for cells in files {
+    var text = "", starts = List<Int>()
+    for row in cells.chunks(2) {
+      starts.push(text.count("\n") + 1)
+      text.add(row.map(cell => cell.text).join(",") + line_end)
+    }
+
+    found = rows(text, []) catch _ {
+      expect cells.has(:ditto) or cells.has(:loose_ditto)
+      continue
+    }
+
+    expect (text, found.map(row => row.line)) == (text, copy starts[1..])
+  }
+}
