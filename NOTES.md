@@ -1,7 +1,9 @@
 # Notes
 
 ## Open questions
-None.
+- Should a ditto mark with words after it, as in `" as above`, be refused too? With a second mark
+  below it, it hides a row, but it can't be told from a note of several lines that begins with a word,
+  and those have to be accepted. So it's accepted, and README.md gives it as a limit.
 
 ## Rules that must always hold
 1. The plumber never opens a live pipe: a repair's valve isn't stuck, and shuts off every room of
@@ -25,6 +27,8 @@ None.
 13. In a schedule, a guest's notice gives exactly the minutes when that room has no water, refills
     included.
 14. A refill takes none of the plumber's time.
+15. A ditto mark that's alone in its cell never makes a room, valve, repair or shift vanish: each row is
+    read, or the file is refused.
 
 ## Other rules
 - A name that's exactly a room's means that room, even if another differs only in its padding. But
@@ -54,6 +58,8 @@ None.
 - A room or a valve that's listed twice is refused, and so is a blank cell or a control character in a
   column that's read, or an invisible character in the room list's names. Only a `needs water` or a
   `refill` cell may be blank. Two repairs may have the same name.
+- The rule on ditto marks covers the header and blank rows too. A line break is a CR or an LF, and tabs
+  and no-break spaces count as spaces. Marks that don't make valid CSV are refused as bad quotes.
 - A cell of spans that has only separators is refused, in `needs water` as in `hours`. `minutes` is
   written in digits alone, so +30 and 30.0 are refused.
 - A repair whose round fits nowhere keeps its padding flags under "Not planned", as rule 6 asks. They

@@ -48,6 +48,11 @@ They're CSV in UTF-8, with a header. Other columns and blank rows are ignored.
 | Valves | `valve`, `rooms` as the tag has them, and `stuck`, which is yes or no |
 | Repairs | `repair`, which says what's to be done, and the `rooms` that have to be dry for it |
 
+Don't use ditto marks. CSV reads two of them as the quotes around one cell, which would hide the rows
+between them. So a cell that holds a line break is refused if it begins with a line break or a comma,
+spaces aside. That goes for every file, and for ignored columns too. The message gives the line where the
+row starts. A note of several lines that begins with a word is accepted.
+
 A `rooms` cell lists rooms and ranges, as in `101; 201-218` or `"101, 201-218"`. A range covers each
 real room that sorts between its ends, so 1-12 covers 3A, and 201-218 doesn't cover 218A.
 
@@ -130,6 +135,8 @@ blank, ends the warning.
 - Valves with the same rooms are taken to be on one pipe, so a plan closes just one of them. Separate
   hot and cold lines each need their own valve file and plan.
 - A repair closes one valve. If no single valve shuts off all of its rooms, it isn't planned.
+- A ditto mark with words after it in its cell, as in `" as above`, looks like the start of a note. If a
+  later cell ends with a quote, the rows between them are taken for part of that note.
 - Clock changes are ignored, so every day has 24 hours.
 - Occupancy is the same on every date.
 - A round that's been placed never moves, though another order of placing might fit more.

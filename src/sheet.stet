@@ -2,6 +2,8 @@
 import csv
 import unicode
 
+const line_breaks = ascii_set("\r\n")
+
 pub data BadLine { line: Int, problem: Text }
 
 pub type Row { line: Int, cells: Map<Text, Text> }
@@ -54,11 +56,26 @@ data Line { number: Int, cells: List<Text> }
 // Returns the next row that isn't blank, with its cells trimmed.
 fn next_filled(edit reader: csv.Reader) -> Line? {
   while advance(edit reader) {
+    if reader.row.any(cell => may_be_ditto(cell)) {
+      fail BadLine {
+        line: reader.line,
+        problem: "a quote may be a ditto mark, since its cell has several lines and begins with a line break or a comma",
+      }
+    }
+
     line = Line { number: reader.line, cells: reader.row.map(cell => unicode.trim(cell)) }
     if line.cells.any(cell => not cell.is_empty()) { return line }
   }
 
   none
+}
+
+// Two ditto marks read as the quotes around one cell, which swallows the rows between them. That
+// cell begins with what followed the first mark, so this has to see it before it's trimmed.
+fn may_be_ditto(cell: Str) -> Bool {
+  line_end = cell.find_in(line_breaks) else return false
+  first_line = unicode.trim(cell[..line_end])
+  first_line.is_empty() or first_line.starts_with(",")
 }
 
 fn advance(edit reader: csv.Reader) -> Bool {

@@ -118,3 +118,15 @@ test "wherever ditto marks are typed, even in the header, each row is read or th
     expect (text, found.map(row => row.line)) == (text, copy starts[1..])
   }
 }
+
+test "a cell of several lines is refused only if it begins with a line break or a comma" {
+  (space, line_break) = (each("", " ", "\t\u{a0}"), each("\n", "\r\n", "\r"))
+  for start in [line_break, "{line_break}a", ",{line_break}", ",a{line_break}b"] {
+    expect names("name,x\n1,\"a\nb\"\n2,\"{space}{start}\"\n") fails BadLine { line: 4, .. }
+  }
+
+  expect names("name\n\"{space}{line_break}\"\n1\n") fails BadLine { line: 2, .. }
+  for start in ["a{line_break}", "a,{line_break},b", ",a", ""] {
+    expect names("name,x\n1,\"{space}{start}\"\n") == ["1"]
+  }
+}
