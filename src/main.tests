@@ -866,6 +866,58 @@ test "a bad date, length or span is refused with its file and line" with scenari
   })
 }
 
+test "an afternoon time isn't taken for night, even in a vacant room" with scenarios {
+  with_two_floors(() => {
+    write_file("repairs", "repair,rooms,minutes\nTap,101,60\n")
+    write_file("shifts", "date,hours\n2027-01-11,13:00-17:00\n")
+    write_file("rooms", "room,occupied,needs water\n101,yes,1:00-5:00\n102,no,\n")
+    expect schedule() == refusal(
+      "rooms: line 2: the needs water cell has 1:00, which could be night or afternoon, so write 01:00 or 13:00"
+    )
+    write_file(
+      "rooms",
+      "room,occupied,needs water\n101,yes,7:00-8:00\n102,no,8:00-9:00; 6:59-19:30\n",
+    )
+    expect schedule() == refusal(
+      "rooms: line 3: the needs water cell has 6:59, which could be night or afternoon, so write 06:59 or 18:59"
+    )
+    write_file("rooms", "room,occupied\n101,yes\n102,yes\n")
+    write_file("shifts", "date,hours\n2027-01-11,9:00-17:00\n2027-01-12,9:00-5:00\n")
+    expect schedule() == refusal(
+      "shifts: line 3: the hours cell has 5:00, which could be night or afternoon, so write 05:00 or 17:00"
+    )
+  })
+}
+
+test "0:30 and 06:00 are night, and 7:00 is morning" with scenarios {
+  with_two_floors(() => {
+    write_file(
+      "rooms",
+      "room,occupied,needs water\n101,yes,06:00-7:00\n102,yes,0:30-01:30\n103,yes,\n",
+    )
+    write_file("valves", "valve,rooms,stuck\nFloor 1,101-103,no\n")
+    write_file("repairs", "repair,rooms,minutes\nTap,101,60\n")
+    write_file("shifts", "date,hours\n2027-01-11,0:00-02:00; 06:30-9:00\n")
+    expected = """
+      Work rounds
+        Round 1: close Floor 1
+          When: Mon 2027-01-11 07:00 to 08:00
+          Water off: 101 to 103 (3 rooms)
+          Repair in 101: Tap
+
+      Timetable
+        Mon 2027-01-11 07:00 to 08:00: round 1, close Floor 1
+
+      Notices
+        Room 101: Your water will be off for repairs on Mon 2027-01-11 07:00 to 08:00.
+        Room 102: Your water will be off for repairs on Mon 2027-01-11 07:00 to 08:00.
+        Room 103: Your water will be off for repairs on Mon 2027-01-11 07:00 to 08:00.
+
+      """
+    expect schedule() == CommandResult { stdout: expected }
+  })
+}
+
 // The arguments are the rows of each file, without its header.
 fn with_refills(valves: [Str], repairs: [Str], hours: Str, scene: fn()) {
   with_sample(() => {
