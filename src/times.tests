@@ -31,3 +31,30 @@ test "a date has to be a real one from 2000 to 2099" {
   date = each("1999-12-31", "2100-01-01", "2027-02-29", "2027-13-01", "2027-1-11", "11/01/2027", "")
   expect shifts(date, "09:00-17:00") fails BadLine { line: 2, .. }
 }
+
+// The minutes from midnight that someone may mean by a time. 7:00 is always morning.
+fn meanings(hour: Str, minute: Int) -> List<Int> {
+  plain = (hour.to_int() else panic("an hour is a number")) * 60 + minute
+  if ["1", "2", "3", "4", "5", "6"].has(hour) { [plain, plain + 12 * 60] } else { [plain] }
+}
+
+test "every time, at either end of a span, is read as its one meaning or refused with both" {
+  (width, is_start) = (each(1, 2), each(true, false))
+  for hour in List.filled_by(24, number => number.zero_pad(width)) {
+    for minute in 0..60 {
+      written = "{hour}:{minute.zero_pad(2)}"
+      meant = meanings(hour, minute)
+      other = if minute == 0 { "12:30" } else { "12:00" }
+      span = if is_start { "{written} - {other}" } else { "{other} - {written}" }
+      row = sheet.rows("hours\n8:00-9:00; {span}\n", ["hours"])[0]
+      hours = read_hours(row, "hours") catch refused {
+        expect meant.size == 2 and refused.line == 2
+        expect refused.problem.ends_with(meant.map(each => time_text(each)).join(" or "))
+        continue
+      }
+
+      found = if is_start { hours[1].start } else { hours[1].end % minutes_per_day }
+      expect meant == [found]
+    }
+  }
+}
