@@ -29,6 +29,7 @@
 14. A refill takes none of the plumber's time.
 15. A ditto mark that's alone in its cell never makes a room, valve, repair or shift vanish: each row is
     read, or the file is refused.
+16. A time from 1:00 to 6:59 with a one-digit hour is never taken for night.
 
 ## Other rules
 - A name that's exactly a room's means that room, even if another differs only in its padding. But
@@ -62,6 +63,8 @@
   and no-break spaces count as spaces. Marks that don't make valid CSV are refused as bad quotes.
 - A cell of spans that has only separators is refused, in `needs water` as in `hours`. `minutes` is
   written in digits alone, so +30 and 30.0 are refused.
+- Of the times that could be night or afternoon, a refusal names just the first. 5:00-5:00 is refused
+  for that, and not for its equal ends.
 - A repair whose round fits nowhere keeps its padding flags under "Not planned", as rule 6 asks. They
   come after any "Water is needed in" line.
 - Refills play no part in choosing a repair's valve, even in a tie.

@@ -99,6 +99,10 @@ A cell lists spans as a tag lists ranges, as in `8:00-12:30; 22:00-04:00`. Times
 come in any order, and those that touch or overlap count as one. A vacant room's spans have to be
 valid, but restrict nothing.
 
+The clock has 24 hours, so 7:00 is always morning, and 7 in the evening is 19:00. A time whose hour is a
+single digit from 1 to 6 could be night or afternoon, so it's refused, even for a vacant room. In place
+of 5:00, write 05:00 or 17:00.
+
 A round lasts the sum of its repairs' minutes, and is never split. The longest is placed first, with
 ties in `plan`'s order. Each takes the earliest start at which it's within a shift, overlaps no round
 that's been placed, and takes no promised water, even during its refill. It may touch a round or a

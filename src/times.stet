@@ -12,16 +12,22 @@ const weekdays: [Str; 7] = ["Mon", "Tue", "Wed", "Thu", "Fri", "Sat", "Sun"]
 // A span with no date, in minutes from the midnight before it starts. It may end the next day.
 pub type Hours = Span where 0 <= it.start < minutes_per_day and it.end < it.start + minutes_per_day
 
-// Reads a time such as 08:30 or 8:30, as minutes from midnight.
-fn parse_time(text: Str) -> Int? {
-  (before, some(after)) = unicode.trim(text).cut(':') else return none
+data Time { written: Str, minute: Int }  // `minute` counts from midnight, on a 24-hour clock.
+
+// Reads a time such as 08:30 or 8:30.
+fn parse_time(text: Str) -> Time? {
+  written = unicode.trim(text)
+  (before, some(after)) = written.cut(':') else return none
   if before.size > 2 or after.size != 2 { return none }
   hour = try before.parse_digits(10)
   minute = try after.parse_digits(10)
-  if hour < 24 and minute < 60 { hour * 60 + minute } else { none }
+  if hour < 24 and minute < 60 { Time { written, minute: hour * 60 + minute } } else { none }
 }
 
-fn parse_ends(text: Str) -> (Int, Int)? {
+// Someone who writes 5:00 may mean 17:00, but someone who writes 05:00 doesn't.
+fn Time.may_be_afternoon(self) -> Bool { @written[0] != '0' and 60 <= @minute < 7 * 60 }
+
+fn parse_ends(text: Str) -> (Time, Time)? {
   (at, dash) = try unicode.char_indices(text).first_where(((_, char)) => ranges.is_dash(char))
   (try parse_time(text[..at]), try parse_time(text[at + dash.utf8_size()..]))
 }
@@ -31,10 +37,19 @@ pub fn read_hours(row: Row, column: Str) -> List<Hours> {
   listed = ranges.ranges_in(row.text(column))
   if listed.is_empty() { fail row.refusal("the {column} cell has no times") }
   listed.map(written => {
-    (start, end) = parse_ends(written) else fail row.refusal(
+    (from, to) = parse_ends(written) else fail row.refusal(
       "the {column} cell must have spans like 08:00-12:30, from 00:00 to 23:59, but it has {written}"
     )
 
+    for end in [from, to] {
+      if not end.may_be_afternoon() { continue }
+      spellings = "{time_text(end.minute)} or {time_text(end.minute + 12 * 60)}"
+      fail row.refusal(
+        "the {column} cell has {end.written}, which could be night or afternoon, so write {spellings}"
+      )
+    }
+
+    (start, end) = (from.minute, to.minute)
     if start == end {
       fail row.refusal("the {column} cell has {written}, whose ends are equal")
     }
