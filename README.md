@@ -131,6 +131,17 @@ Blank headings don't count, and the report and the exit code are the same. Addin
 blank, ends the warning.
 
 ## Limits
+- Write a riser or a wing as a list, as in `101; 201; 301`. A range covers every room that sorts between
+  its ends, so 101-301 covers 202 as well. Nothing is flagged, and that valve may be closed for a repair
+  in 202, which sends the plumber to a live pipe.
+- Write both ends of a range in full. If the rooms are 2-1, 2-2, 2-5, 3-1, 3-2, 5 and 6, then 2-1-5 isn't
+  short for 2-1-2-5. It runs from 2-1 to 5, with no flag, and may be closed for a repair in 3-1, whose
+  pipe is still live.
+- Use semicolons in lists that you type by hand. A comma without quotes ends its cell, so the rest of the
+  list moves to the next column. If the row then has as many cells as the header, and that column is
+  ignored, a promise or a room is dropped with no warning. Under `room,occupied,needs water,notes`, the
+  row `101,yes,7:00-7:30, 8:00-9:00` loses its second span, so a round may be booked at 08:00. Under
+  `valve,stuck,rooms,notes`, the row `East,no,101, 201` loses 201.
 - 201-218 leaves out 218A, and nothing is flagged if another tag covers it. Write 201-218A if you mean
   it.
 - 01-09 leaves out 3A. A flag says so, but the valve is still trusted, and 3A gets no notice for it.

@@ -29,6 +29,11 @@ test "a tag can list several ranges and rooms" {
   expect expanded(hotel, "301; 3A-3B, 201,3B,") == Outcome { rooms: "3A 3B 201 301" }
 }
 
+test "a riser or a shortened end that's written as a range covers all that's between, unflagged" {
+  expect expanded("101 102 201 202 301 302", "101-301") == Outcome { rooms: "101 102 201 202 301" }
+  expect expanded("2-1 2-2 2-5 3-1 3-2 5 6", "2-1-5") == Outcome { rooms: "2-1 2-2 2-5 3-1 3-2 5" }
+}
+
 test "a missing end is flagged, and the rooms between are still found" {
   expect expanded(hotel, "213-219")
     == Outcome { rooms: "214 218", flaws: [:missing_end("213"), :missing_end("219")] }

@@ -16,8 +16,12 @@ test "a mistake is refused with its line" {
   expect answers("ok\nyes\nmaybe\n") fails BadLine { line: 3, .. }
 }
 
-test "a comma outside quotes can't drop half of a cell" {
+test "a comma outside quotes is refused if it gives the row an extra cell" {
   expect names("name\n101-105,201-205\n") fails BadLine { line: 2, .. }
+}
+
+test "a note is never taken for part of a list, however like one it is" {
+  expect names("name,notes\n101, 201\n101; 201,\n") == ["101", "101; 201"]
 }
 
 test "a row that's short of a cell is refused, since the rest may be in the wrong columns" {
