@@ -3,20 +3,22 @@
 # A run gets 10 seconds of processor time, which a busy machine doesn't shorten.
 set -eu
 
-# Runs a command, saves its report in a file of the same name, and expects exit code 1.
+# Runs a command, saves its report in a file of the same name, and checks its exit code.
 run() {
+  expected_code=$1
+  shift
   code=0
   (ulimit -t 10 && exec "$PROGRAM" "$@" > "$1") || code=$?
-  if [ "$code" != 1 ]; then
-    echo "$hotel: $1 took too long or failed, with exit code $code"
+  if [ "$code" != "$expected_code" ]; then
+    echo "$(cat hotel): $1 took too long or failed, with exit code $code"
     exit 1
   fi
 }
 
 # Reads a line for each room, with its name and then any tags, and runs all three commands.
-# Each room has a repair, and each valve is named after its line.
+# The arguments are the hotel's name and their exit codes. Each room has a repair.
 run_all() {
-  hotel=$1
+  echo "$1" > hotel
   awk 'BEGIN {
     print "room,occupied" > "rooms"
     print "valve,rooms,stuck" > "valves"
@@ -27,9 +29,9 @@ run_all() {
     print "Tap," $1 ",30" > "repairs"
     for (at = 2; at <= NF; at++) print "V" NR "." at - 1 "," $at ",no" > "valves"
   }'
-  run map rooms valves
-  run plan rooms valves repairs
-  run schedule rooms valves repairs shifts
+  run "$2" map rooms valves
+  run "$3" plan rooms valves repairs
+  run "$4" schedule rooms valves repairs shifts
 }
 
 # Checks all three reports, for a hotel where each tag runs from its own suite to the last room.
@@ -58,6 +60,14 @@ expect_none_trusted() {
   diff plan schedule
 }
 
+expect_lines() {
+  found=$(grep -c "$2" "$3" || true)
+  if [ "$found" != "$1" ]; then
+    echo "$(cat hotel): $3 has $found lines that match $2, and not $1"
+    exit 1
+  fi
+}
+
 # Prints the 3,000 rooms from 101A to 3050B, each with these tags. S is the suite, and D the door.
 suites() {
   awk -v tags="$*" 'BEGIN {
@@ -77,8 +87,25 @@ sixes() {
   seq 1666 | awk '{ print $1 "A " $1 "A-F\n" $1 "B\n" $1 "C\n" $1 "D\n" $1 "E\n" $1 "F" }'
 }
 
-suites S-D | run_all "101-A for 101A"
+suites S-D | run_all "101-A for 101A" 1 1 1
 expect_none_trusted
 
-sixes | run_all "3A-F for 3A-3F"
+sixes | run_all "3A-F for 3A-3F" 1 1 1
 expect_none_trusted
+
+# The rest are the other ways for thousands of tags to cover the same rooms.
+suites SD S-D | run_all "slipped tags beside good ones" 1 0 1
+expect_lines 3000 '^  Round ' plan
+
+suites "101A;S-D" | run_all "slipped tags in a list" 1 1 1
+expect_lines 2996 ': 101A, [0-9]*A to 3050B ' map
+
+suites S-D | sed 's/\<[0-9]\{3\}[-AB]/0&/g' | run_all "slipped tags with zero padding" 1 1 1
+expect_lines 3000 ' to 3050B \|, 3050B (' map
+
+suites SD-3050B | run_all "tags that all nest, and are trusted" 0 0 1
+expect_lines 1 '^ \{6000\}V3000.1: 3050B (1 room)' map
+
+# Each tag for a door B reaches the annex, so it overlaps those for door A in the suites before it.
+(suites S-D && echo Annex) | run_all "slipped tags that overlap" 1 1 1
+expect_lines $((1500 * 1499 / 2)) ' overlap without nesting: .* 3050B$' map
