@@ -33,7 +33,7 @@ pub fn for_rounds(rooms: [Room], plumbing: Plumbing, work: [Round]) -> List<Noti
   // A notice names each of its rounds once, in order.
   claim every notice in result { is_rising(notice.rounds) }
 
-  dry_rounds = index_by_room(work.map(round => plumbing.valves[round.valve]))
+  dry_rounds = index_by_room(work.map(round => plumbing.runs[round.valve]))
   var notices = List<Notice>()
   for id, room in rooms {
     invariant every other: RoomId {

@@ -1,6 +1,7 @@
 // Works out which valves can be trusted, which feed which, and which to close for a repair.
 import ./corridor { Corridor, RoomId }
 import ./ranges { Flag }
+import ./runs { Runs }
 import ./sheet
 
 // A valve's position in its file.
@@ -10,13 +11,15 @@ pub data Valve { name: Text, rooms: Set<RoomId>, is_stuck: Bool, flags: List<Fla
 
 pub type Plumbing {
   pub readonly valves: List<Valve>,
+  pub readonly runs: List<Runs>,  // Each valve's rooms again.
   // For each valve, those that it overlaps without nesting.
   pub readonly overlaps: List<List<ValveId>>,
   // The valves whose tags cover each room, so that nothing has to compare every pair of valves.
   by_room: Map<RoomId, Set<ValveId>>,
 }
   claim @overlaps.size == @valves.size
-  claim is_index_of(@by_room, @valves)
+  claim are_runs_of(@runs, @valves)
+  claim is_index_of(@by_room, @runs)
   // Exactly the pairs that overlap without nesting are recorded, and none twice.
   claim every id, valve in @valves { lists_overlaps(@overlaps[id], valve, @valves) }
   claim every ids in @overlaps { is_rising(ids) }
@@ -37,14 +40,18 @@ spec fn lists_overlaps(listed: [ValveId], valve: Valve, valves: [Valve]) -> Bool
   }
 }
 
+spec fn are_runs_of(runs: [Runs], valves: [Valve]) -> Bool {
+  runs.size == valves.size and every id, valve in valves { runs[id].holds_just(valve.rooms) }
+}
+
 pub spec fn is_indexed(by_room: Map<RoomId, Set<ValveId>>, room: RoomId, id: ValveId) -> Bool {
   by_room.get(room) is some(ids) and ids.has(id)
 }
 
-pub spec fn is_index_of(by_room: Map<RoomId, Set<ValveId>>, valves: [Valve]) -> Bool {
+pub spec fn is_index_of(by_room: Map<RoomId, Set<ValveId>>, runs: [Runs]) -> Bool {
   every room: RoomId {
     every id: ValveId {
-      is_indexed(by_room, room, id) == (0 <= id < valves.size and valves[id].rooms.has(room))
+      is_indexed(by_room, room, id) == (0 <= id < runs.size and runs[id].has(room))
     }
   }
 }
@@ -68,29 +75,31 @@ pub fn Plumbing.read(csv: Str, corridor: Corridor) -> Plumbing {
   Plumbing.new(valves)
 }
 
-pub fn Plumbing.new(valves: [Valve]) -> Plumbing {
-  claim result.valves == valves
+pub fn Plumbing.new(take valves: List<Valve>) -> Plumbing {
+  claim result.valves == old valves
 
-  by_room = index_by_room(valves)
-  overlaps = valves.map(valve => find_overlaps(valve, valves, by_room))
-  Plumbing { valves, overlaps, by_room }
+  runs = valves.map(valve => Runs.of(valve.rooms))
+  by_room = index_by_room(runs)
+  by_start = index_by_room(runs.map(each => each.starts()))
+  overlaps = List.filled_by(valves.size, id => find_overlaps(id, runs, by_room, by_start))
+  Plumbing { valves, runs, overlaps, by_room }
 }
 
-// Returns, for each room, the positions in `valves` of those that shut it off.
-pub fn index_by_room(valves: [Valve]) -> Map<RoomId, Set<ValveId>> {
-  claim is_index_of(result, valves)
+// Returns, for each room, the positions in `runs` of those that have it.
+pub fn index_by_room(runs: [Runs]) -> Map<RoomId, Set<ValveId>> {
+  claim is_index_of(result, runs)
 
   var by_room = Map<RoomId, Set<ValveId>>()
-  for id, valve in valves {
-    invariant is_index_of(by_room, valves[..id])
+  for id, each in runs {
+    invariant is_index_of(by_room, runs[..id])
 
     spec before = by_room
-    for room in valve.rooms {
+    rooms = each.rooms()
+    for at, room in rooms {
       invariant every place: RoomId {
         every other: ValveId {
           is_indexed(by_room, place, other)
-            == (is_indexed(before, place, other)
-              or (other == id and valve.rooms.has(place) and not _rest.has(place)))
+            == (is_indexed(before, place, other) or (other == id and rooms[..at].has(place)))
         }
       }
 
@@ -117,33 +126,43 @@ pub fn listed_at(by_room: Map<RoomId, Set<ValveId>>, room: RoomId) -> List<Valve
 }
 
 fn find_overlaps(
-  valve: Valve,
-  valves: [Valve],
+  id: ValveId,
+  runs: [Runs],
   by_room: Map<RoomId, Set<ValveId>>,
+  by_start: Map<RoomId, Set<ValveId>>,
 ) -> List<ValveId> {
-  proved require is_index_of(by_room, valves)
-  claim lists_overlaps(result, valve, valves)
-  claim is_rising(result)
-
-  var touching = Set<ValveId>()
-  for room in valve.rooms {
-    invariant every id: ValveId {
-      touching.has(id)
-        == (0 <= id < valves.size
-          and any done in valve.rooms { not _rest.has(done) and valves[id].rooms.has(done) })
-    }
-
-    if by_room.get(room) is some(ids) { touching.add_all(ids) }
+  proved require 0 <= id < runs.size
+  proved require is_index_of(by_room, runs)
+  proved require is_index_of(by_start, runs.map(each => each.starts()))
+  claim every other: ValveId {
+    result.has(other)
+      == (0 <= other < runs.size
+        and runs[id].meets(runs[other])
+        and not are_nested(runs[id], runs[other]))
   }
 
-  touching.keys().filter(id => not are_nested(valve.rooms, valves[id].rooms)).sorted()
+  claim is_rising(result)
+
+  // If two valves share a room, one of them covers the start of a run of the other. Looking only
+  // there meets each valve about once, and not once for each room that they share.
+  touching = listed_at_any(by_room, runs[id].starts()).union(listed_at_any(by_start, runs[id]))
+  touching.keys().filter(other => not are_nested(runs[id], runs[other])).sorted()
 }
 
-fn are_nested(a: Set<RoomId>, b: Set<RoomId>) -> Bool {
-  claim result == (covers(a, b) or covers(b, a))
+fn listed_at_any(by_room: Map<RoomId, Set<ValveId>>, runs: Runs) -> Set<ValveId> {
+  claim every id: ValveId {
+    result.has(id) == any room: RoomId { runs.has(room) and is_indexed(by_room, room, id) }
+  }
 
-  a.has_all(b) or b.has_all(a)
+  var found = Set<ValveId>()
+  for room in runs.rooms() {
+    if by_room.get(room) is some(ids) { found.add_all(ids) }
+  }
+
+  found
 }
+
+fn are_nested(a: Runs, b: Runs) -> Bool { a.has_all(b) or b.has_all(a) }
 
 pub spec fn trusted(valve: Valve, valves: [Valve]) -> Bool {
   (every flag in valve.flags { not ranges.leaves_doubt(flag.flaw) })
@@ -273,7 +292,8 @@ fn Plumbing.trusted_around(self, rooms: Set<RoomId>) -> List<ValveId> {
     if covers(@valves[id].rooms, rooms) { nearby.has(id) }
   }
 
-  nearby.filter(id => @is_trusted(id) and @valves[id].rooms.has_all(rooms))
+  needed = Runs.of(rooms)
+  nearby.filter(id => @is_trusted(id) and @runs[id].has_all(needed))
 }
 
 // A tie is always settled the same way, so that repairs that need the same shutoff share a valve.

@@ -23,6 +23,11 @@ test "both sides of an overlap are distrusted, even if one is stuck" {
   expect found.trusted_names() == ["main", "inner"]
 }
 
+test "an overlap is found even if it's only in the middle of a range" {
+  expect plumbing(["wing,1-5,no", "riser,3;8,no"]).overlaps == [[1], [0]]
+  expect plumbing(["a,1-3;7,no", "b,2;6-8,no"]).overlaps == [[1], [0]]
+}
+
 test "a tag that's backwards or has a missing end is distrusted" {
   expect plumbing(["a,0-4,no", "b,9-5,no", "c,5-99,no", "d,1;12,no", "e,1-4,no"]).trusted_names()
     == ["e"]

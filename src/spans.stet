@@ -1,4 +1,4 @@
-// Stretches of time, in whole minutes.
+// Stretches of time, in whole minutes. runs.stet uses them for stretches of corridor too.
 
 // It doesn't include the minute `end`, so spans that merely touch have no minute in common.
 pub data Span { start: Int, end: Int } where start < end

@@ -1,0 +1,19 @@
+// Every set of the rooms 0 to 5.
+fn small_sets() -> List<Set<RoomId>> {
+  var found: List<List<RoomId>> = [[]]
+  for room in [3, 0, 5, 1, 4, 2] { found.append(found.map(rooms => rooms + [room])) }
+  found.map(rooms => Set.of(rooms))
+}
+
+test "neighbors make one run, in whatever order they come" {
+  found = Runs.of(Set.of([7, 2, 3, 1, 5, 8]))
+  expect found.spans.map(run => (run.start, run.end)) == [(1, 4), (5, 6), (7, 9)]
+  expect found.starts().rooms() == [1, 5, 7]
+}
+
+test "runs give the answers that sets do" {
+  for a in small_sets() {
+    expect Runs.of(a).rooms() == a.keys().sorted()
+    for b in small_sets() { expect Runs.of(a).has_all(Runs.of(b)) == a.has_all(b) }
+  }
+}
