@@ -17,6 +17,7 @@ pub type Corridor {
   as_written: List<Entry>,  // Both lists are sorted by name.
   unpadded: List<Entry>,
   patterns: Set<Text>,
+  breaks: List<RoomId>,  // The rooms that aren't named and padded like the one before, in order.
 }
   claim @as_written.size == @rooms.size and @unpadded.size == @rooms.size
   claim every id, entry in @as_written { entry.room == id and entry.name == @rooms[id].name }
@@ -81,7 +82,14 @@ pub fn Corridor.new(listed: [Room]) -> Corridor {
     as_written,
     unpadded: version_order.sorted_by_name(unpadded, entry => entry.name),
     patterns: Set.of(rooms.map(room => spelling.pattern(room.name))),
+    breaks: find_breaks(rooms),
   }
+}
+
+fn find_breaks(rooms: [Room]) -> List<RoomId> {
+  List
+    .filled_by(rooms.size, id => id)
+    .filter(id => id > 0 and not spelling.are_padded_alike(rooms[id - 1].name, rooms[id].name))
 }
 
 pub const room_columns: [Str; 2] = ["room", "occupied"]
@@ -122,6 +130,11 @@ pub fn Corridor.find(self, name: Str) -> RoomId? {
 
 // Whether the name fits the numbering of some real room, as B-5 does if there's a B-12.
 pub fn Corridor.has_room_like(self, name: Str) -> Bool { @patterns.has(spelling.pattern(name)) }
+
+// Returns the next room that isn't named and padded like the one before it.
+pub fn Corridor.break_after(self, id: RoomId) -> RoomId? {
+  @breaks.get(@breaks.partition_point(room => room <= id))
+}
 
 // Returns the rooms from `first` to `last`, neither of which has to exist.
 pub fn Corridor.between(self, first: Str, last: Str) -> List<RoomId> {

@@ -1,12 +1,12 @@
 // Words the output. Valves, rounds and notices are in corridor order, and repairs and problems are
 // in the order of their files.
-import ./corridor { Corridor, RoomId }
+import ./corridor { Corridor, Room, RoomId }
 import ./notices { Notice, TimedNotice }
 import ./plumbing { Plumbing, ValveId }
 import ./ranges { Flag }
 import ./rounds { Repair, RepairId, Round, Schedule }
+import ./runs { Runs }
 import ./spans { Span }
-import ./spelling
 import ./times
 import ./timetable { Booking, Miss, Timetable }
 
@@ -190,20 +190,27 @@ fn counted_rooms(corridor: Corridor, rooms: Set<RoomId>) -> Text {
   "{room_list(corridor, rooms)} ({rooms.size.with_noun("room")})"
 }
 
+fn room_list(corridor: Corridor, rooms: Set<RoomId>) -> Text { run_list(corridor, Runs.of(rooms)) }
+
 // Shortens each run of neighbors, but only while they're named and padded alike, so that a 3A
 // between 3 and 4 is seen, and so is a 03 between 01 and 2.
-fn room_list(corridor: Corridor, rooms: Set<RoomId>) -> Text {
-  var runs = List<List<Text>>()
-  for room in rooms.keys().sorted() {
-    name = corridor.rooms[room].name
-    continues =
-      rooms.has(room - 1) and spelling.are_padded_alike(corridor.rooms[room - 1].name, name)
-    if continues { runs[runs.size - 1].push(name) } else { runs.push([name]) }
+fn run_list(corridor: Corridor, runs: Runs) -> Text {
+  var parts = List<Text>()
+  for run in runs.spans {
+    var start = run.start
+    while start < run.end {
+      end = min(corridor.break_after(start) else run.end, run.end)
+      parts.push(shortened(corridor.rooms[start..end]))
+      start = end
+    }
   }
 
-  runs
-    .map(run => if run.size > 2 { "{run[0]} to {run[run.size - 1]}" } else { run.join(", ") })
-    .join(", ")
+  parts.join(", ")
+}
+
+fn shortened(alike: [Room]) -> Text {
+  if alike.size > 2 { return "{alike[0].name} to {alike[alike.size - 1].name}" }
+  alike.map(room => room.name).join(", ")
 }
 
 fn tag_problems(corridor: Corridor, plumbing: Plumbing) -> List<Text> {
@@ -212,7 +219,7 @@ fn tag_problems(corridor: Corridor, plumbing: Plumbing) -> List<Text> {
     for flag in valve.flags { lines.push("{valve.name}: {flag_text(flag)}") }
     for later in plumbing.overlaps[id].filter(other => other > id) {
       other = plumbing.valves[later]
-      both = room_list(corridor, valve.rooms.intersection(other.rooms))
+      both = run_list(corridor, plumbing.runs[id].intersection(plumbing.runs[later]))
       lines.push("{valve.name} and {other.name} overlap without nesting: both claim {both}")
     }
   }

@@ -1,5 +1,3 @@
-import ./corridor { Room }
-
 // Reads a list as a person would. "08 to 12" means the rooms from 8 to 12 that are padded like 08.
 fn read_list(list: Str, names: [Text], wing: Str) -> List<Text> {
   var meant = List<Text>()

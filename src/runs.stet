@@ -40,3 +40,21 @@ pub fn Runs.has_all(self, other: Runs) -> Bool {
 
   other.spans.all(run => spans.first_outside(@spans, run.start) >= run.end)
 }
+
+pub fn Runs.intersection(self, other: Runs) -> Runs {
+  (few, many) = if @spans.size <= other.spans.size {
+    (@spans[..], other.spans[..])
+  } else {
+    (other.spans[..], @spans[..])
+  }
+
+  var shared = List<Span>()
+  for run in few {
+    for met in many[many.partition_point(each => each.end <= run.start)..] {
+      if met.start >= run.end { break }
+      shared.push(Span { start: max(run.start, met.start), end: min(run.end, met.end) })
+    }
+  }
+
+  Runs { spans: spans.joined(shared) }
+}

@@ -14,6 +14,9 @@ test "neighbors make one run, in whatever order they come" {
 test "runs give the answers that sets do" {
   for a in small_sets() {
     expect Runs.of(a).rooms() == a.keys().sorted()
-    for b in small_sets() { expect Runs.of(a).has_all(Runs.of(b)) == a.has_all(b) }
+    for b in small_sets() {
+      expect Runs.of(a).has_all(Runs.of(b)) == a.has_all(b)
+      expect Runs.of(a).intersection(Runs.of(b)) == Runs.of(a.intersection(b))
+    }
   }
 }
