@@ -1,7 +1,7 @@
 // The hotel's real rooms, in corridor order, which is strverscmp's order of their names.
 import unicode
 import ./sheet
-import ./spelling
+import ./spelling { Padding }
 import ./version_order { Order, VersionOrder, answers_follow, place }
 
 // A room's position in corridor order.
@@ -17,7 +17,8 @@ pub type Corridor {
   as_written: List<Entry>,  // Both lists are sorted by name.
   unpadded: List<Entry>,
   patterns: Set<Text>,
-  breaks: List<RoomId>,  // The rooms that aren't named and padded like the one before, in order.
+  paddings: List<Padding>,  // For each room.
+  breaks: List<RoomId>,     // The rooms that aren't named and padded like the one before, in order.
 }
   claim @as_written.size == @rooms.size and @unpadded.size == @rooms.size
   claim every id, entry in @as_written { entry.room == id and entry.name == @rooms[id].name }
@@ -29,6 +30,7 @@ pub type Corridor {
   }
   claim every name, id in @ids { 0 <= id < @rooms.size and @rooms[id].name == name }
   claim every room in @rooms { @ids.has(room.name) }
+  claim @paddings == @rooms.map(room => Padding.of(room.name))
 
 pub spec fn Corridor.is_sorted_by(self, order: Order) -> Bool {
   every later in 0..@rooms.size {
@@ -82,6 +84,7 @@ pub fn Corridor.new(listed: [Room]) -> Corridor {
     as_written,
     unpadded: version_order.sorted_by_name(unpadded, entry => entry.name),
     patterns: Set.of(rooms.map(room => spelling.pattern(room.name))),
+    paddings: rooms.map(room => Padding.of(room.name)),
     breaks: find_breaks(rooms),
   }
 }
@@ -130,6 +133,22 @@ pub fn Corridor.find(self, name: Str) -> RoomId? {
 
 // Whether the name fits the numbering of some real room, as B-5 does if there's a B-12.
 pub fn Corridor.has_room_like(self, name: Str) -> Bool { @patterns.has(spelling.pattern(name)) }
+
+// Thousands of rooms have only a few paddings. This returns the first of these rooms with each.
+pub fn Corridor.padding_examples(self, ids: [RoomId]) -> List<RoomId> {
+  claim every id in ids {
+    any example in result {
+      Padding.of(@rooms[example].name) == Padding.of(@rooms[id].name)
+    }
+  }
+
+  var seen = Set<Padding>(), examples = List<RoomId>()
+  for id in ids {
+    if seen.add(@paddings[id]) { examples.push(id) }
+  }
+
+  examples
+}
 
 // Returns the next room that isn't named and padded like the one before it.
 pub fn Corridor.break_after(self, id: RoomId) -> RoomId? {

@@ -271,7 +271,8 @@ fn padding_flaws(corridor: Corridor, ends: Ends, covered: [RoomId]) -> List<Flaw
 
   // The rooms inside may still clash, with each other or with an end, as 3 does in 01-12.
   if flaws.is_empty() {
-    names = [ends.first[..], ends.last[..]] + covered.map(room => corridor.rooms[room].name[..])
+    examples = corridor.padding_examples(covered)
+    names = [ends.first[..], ends.last[..]] + examples.map(room => corridor.rooms[room].name[..])
     if spelling.find_clash(names) is some((a, b)) { flaws.push(:uneven_padding(a, b)) }
   }
 
@@ -299,6 +300,7 @@ fn disputed_rooms(corridor: Corridor, ends: Ends, covered: [RoomId]) -> List<Roo
 fn in_just_one(a: [RoomId], b: [RoomId]) -> List<RoomId> {
   claim every id: RoomId { result.has(id) == (a.has(id) != b.has(id)) }
 
+  if a == b { return [] }  // They usually are, and may have thousands of rooms.
   (in_a, in_b) = (Set.of(a), Set.of(b))
   (a.filter(id => not in_b.has(id)) + b.filter(id => not in_a.has(id))).sorted()
 }

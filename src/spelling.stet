@@ -49,9 +49,9 @@ pub fn are_alike(a: Str, b: Str) -> Bool { pattern(a) == pattern(b) }
 data Width { size: Int, is_padded: Bool }
 
 // All that a clash depends on. `widths` has an item for each number in the name.
-data Padding { pattern: Text, widths: List<Width> }
+pub type Padding { pattern: Text, widths: List<Width> }
 
-fn Padding.of(name: Str) -> Padding {
+pub fn Padding.of(name: Str) -> Padding {
   var widths = List<Width>(), at = 0
   while name[at..].find_in(digits) is some(offset) {
     start = at + offset
@@ -81,8 +81,7 @@ pub fn are_padded_alike(a: Str, b: Str) -> Bool {
   one.pattern == other.pattern and not one.clashes_with(other)
 }
 
-// Returns two of the names whose paddings clash. Thousands of names have only a few paddings, so
-// just those are compared.
+// Returns two of the names whose paddings clash. It compares every pair, so pass few names.
 pub fn find_clash(names: [Str]) -> (Text, Text)? {
   claim if result is none {
     every a in names {
@@ -92,26 +91,12 @@ pub fn find_clash(names: [Str]) -> (Text, Text)? {
 
   claim if result is some((a, b)) { names.has(a) and names.has(b) and paddings_clash(a, b) }
 
-  var examples = Map<Padding, Text>()
-  for name in names {
-    invariant every padding, example in examples {
-      names.has(example) and Padding.of(example) == padding
+  paddings = names.map(name => Padding.of(name))
+  for at, wide in paddings {
+    if not wide.widths.any(width => width.is_padded) { continue }
+    if paddings.find_where(each => wide.is_wider_than(each)) is some(narrow) {
+      return (names[at], names[narrow])
     }
-
-    _ = examples.get_or_insert(Padding.of(name), name)
-  }
-
-  paddings = examples.keys()
-  for wide in paddings.filter(each => each.widths.any(width => width.is_padded)) {
-    if paddings.first_where(each => wide.is_wider_than(each)) is some(narrow) {
-      prove Padding.of(examples[wide]) == wide
-      prove Padding.of(examples[narrow]) == narrow
-      return (examples[wide], examples[narrow])
-    }
-  }
-
-  prove every wide in paddings {
-    every narrow in paddings { not wide.is_wider_than(narrow) }
   }
 
   none
