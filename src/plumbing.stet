@@ -15,7 +15,7 @@ pub type Plumbing {
   // For each valve, those that it overlaps without nesting.
   pub readonly overlaps: List<List<ValveId>>,
   // The valves whose tags cover each room, so that nothing has to compare every pair of valves.
-  by_room: Map<RoomId, Set<ValveId>>,
+  by_room: Map<RoomId, List<ValveId>>,
 }
   claim @overlaps.size == @valves.size
   claim are_runs_of(@runs, @valves)
@@ -44,11 +44,11 @@ spec fn are_runs_of(runs: [Runs], valves: [Valve]) -> Bool {
   runs.size == valves.size and every id, valve in valves { runs[id].holds_just(valve.rooms) }
 }
 
-pub spec fn is_indexed(by_room: Map<RoomId, Set<ValveId>>, room: RoomId, id: ValveId) -> Bool {
+pub spec fn is_indexed(by_room: Map<RoomId, List<ValveId>>, room: RoomId, id: ValveId) -> Bool {
   by_room.get(room) is some(ids) and ids.has(id)
 }
 
-pub spec fn is_index_of(by_room: Map<RoomId, Set<ValveId>>, runs: [Runs]) -> Bool {
+pub spec fn is_index_of(by_room: Map<RoomId, List<ValveId>>, runs: [Runs]) -> Bool {
   every room: RoomId {
     every id: ValveId {
       is_indexed(by_room, room, id) == (0 <= id < runs.size and runs[id].has(room))
@@ -86,10 +86,10 @@ pub fn Plumbing.new(take valves: List<Valve>) -> Plumbing {
 }
 
 // Returns, for each room, the positions in `runs` of those that have it.
-pub fn index_by_room(runs: [Runs]) -> Map<RoomId, Set<ValveId>> {
+pub fn index_by_room(runs: [Runs]) -> Map<RoomId, List<ValveId>> {
   claim is_index_of(result, runs)
 
-  var by_room = Map<RoomId, Set<ValveId>>()
+  var by_room = Map<RoomId, List<ValveId>>()
   for id, each in runs {
     invariant is_index_of(by_room, runs[..id])
 
@@ -103,7 +103,7 @@ pub fn index_by_room(runs: [Runs]) -> Map<RoomId, Set<ValveId>> {
         }
       }
 
-      by_room.get_or_insert(room, Set()).add(id)
+      by_room.get_or_insert(room, []).push(id)
     }
   }
 
@@ -117,19 +117,18 @@ pub spec fn is_rising(ids: [Int]) -> Bool {
   }
 }
 
-pub fn listed_at(by_room: Map<RoomId, Set<ValveId>>, room: RoomId) -> List<ValveId> {
+pub fn listed_at(by_room: Map<RoomId, List<ValveId>>, room: RoomId) -> List<ValveId> {
   claim every id: ValveId { result.has(id) == is_indexed(by_room, room, id) }
   claim is_rising(result)
 
-  ids = by_room.get(room) else return []
-  ids.keys().sorted()
+  by_room.get(room) else []
 }
 
 fn find_overlaps(
   id: ValveId,
   runs: [Runs],
-  by_room: Map<RoomId, Set<ValveId>>,
-  by_start: Map<RoomId, Set<ValveId>>,
+  by_room: Map<RoomId, List<ValveId>>,
+  by_start: Map<RoomId, List<ValveId>>,
 ) -> List<ValveId> {
   proved require 0 <= id < runs.size
   proved require is_index_of(by_room, runs)
@@ -149,14 +148,14 @@ fn find_overlaps(
   touching.keys().filter(other => not are_nested(runs[id], runs[other])).sorted()
 }
 
-fn listed_at_any(by_room: Map<RoomId, Set<ValveId>>, runs: Runs) -> Set<ValveId> {
+fn listed_at_any(by_room: Map<RoomId, List<ValveId>>, runs: Runs) -> Set<ValveId> {
   claim every id: ValveId {
     result.has(id) == any room: RoomId { runs.has(room) and is_indexed(by_room, room, id) }
   }
 
   var found = Set<ValveId>()
   for room in runs.rooms() {
-    if by_room.get(room) is some(ids) { found.add_all(ids) }
+    if by_room.get(room) is some(ids) { found.extend(ids) }
   }
 
   found
