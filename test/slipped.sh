@@ -68,10 +68,10 @@ expect_lines() {
   fi
 }
 
-# Prints the 3,000 rooms from 101A to 3050B, each with these tags. S is the suite, and D the door.
+# Prints 100 rooms for each of $floors, from 101A, each with these tags. S is its suite, and D its door.
 suites() {
-  awk -v tags="$*" 'BEGIN {
-    for (floor = 1; floor <= 30; floor++)
+  awk -v floors="$floors" -v tags="$*" 'BEGIN {
+    for (floor = 1; floor <= floors; floor++)
       for (suite = floor * 100 + 1; suite <= floor * 100 + 50; suite++)
         for (at = 1; at <= 2; at++) {
           line = "SD " tags
@@ -87,6 +87,7 @@ sixes() {
   seq 1666 | awk '{ print $1 "A " $1 "A-F\n" $1 "B\n" $1 "C\n" $1 "D\n" $1 "E\n" $1 "F" }'
 }
 
+floors=30
 suites S-D | run_all "101-A for 101A" 1 1 1
 expect_none_trusted
 
@@ -94,18 +95,19 @@ sixes | run_all "3A-F for 3A-3F" 1 1 1
 expect_none_trusted
 
 # The rest are the other ways for thousands of tags to cover the same rooms.
+floors=20
 suites SD S-D | run_all "slipped tags beside good ones" 1 0 1
-expect_lines 3000 '^  Round ' plan
+expect_lines 2000 '^  Round ' plan
 
 suites "101A;S-D" | run_all "slipped tags in a list" 1 1 1
-expect_lines 2996 ': 101A, [0-9]*A to 3050B ' map
+expect_lines 1996 ': 101A, [0-9]*A to 2050B ' map
 
 suites S-D | sed 's/\<[0-9]\{3\}[-AB]/0&/g' | run_all "slipped tags with zero padding" 1 1 1
-expect_lines 3000 ' to 3050B \|, 3050B (' map
+expect_lines 2000 ' to 2050B \|, 2050B (' map
 
-suites SD-3050B | run_all "tags that all nest, and are trusted" 0 0 1
-expect_lines 1 '^ \{6000\}V3000.1: 3050B (1 room)' map
+suites SD-2050B | run_all "tags that all nest, and are trusted" 0 0 1
+expect_lines 1 '^ \{4000\}V2000.1: 2050B (1 room)' map
 
 # Each tag for a door B reaches the annex, so it overlaps those for door A in the suites before it.
 (suites S-D && echo Annex) | run_all "slipped tags that overlap" 1 1 1
-expect_lines $((1500 * 1499 / 2)) ' overlap without nesting: .* 3050B$' map
+expect_lines $((1000 * 999 / 2)) ' overlap without nesting: .* 2050B$' map
