@@ -143,7 +143,12 @@ pub fn Corridor.padding_examples(self, ids: [RoomId]) -> List<RoomId> {
   }
 
   var seen = Set<Padding>(), examples = List<RoomId>()
-  for id in ids {
+  for at, id in ids {
+    invariant every done in ids[..at] { seen.has(@paddings[done]) }
+    invariant every padding in seen {
+      any example in examples { @paddings[example] == padding }
+    }
+
     if seen.add(@paddings[id]) { examples.push(id) }
   }
 

@@ -1,7 +1,7 @@
 // Works out which valves can be trusted, which feed which, and which to close for a repair.
 import ./corridor { Corridor, RoomId }
 import ./ranges { Flag }
-import ./runs { Runs }
+import ./runs { Runs, meet_at_a_start }
 import ./sheet
 
 // A valve's position in its file.
@@ -48,8 +48,12 @@ pub spec fn is_indexed(by_room: Map<RoomId, List<ValveId>>, room: RoomId, id: Va
   by_room.get(room) is some(ids) and ids.has(id)
 }
 
+pub spec fn are_all_rising(by_room: Map<RoomId, List<ValveId>>) -> Bool {
+  every _, ids in by_room { is_rising(ids) }
+}
+
 pub spec fn is_index_of(by_room: Map<RoomId, List<ValveId>>, runs: [Runs]) -> Bool {
-  every room: RoomId {
+  are_all_rising(by_room) and every room: RoomId {
     every id: ValveId {
       is_indexed(by_room, room, id) == (0 <= id < runs.size and runs[id].has(room))
     }
@@ -81,7 +85,7 @@ pub fn Plumbing.new(take valves: List<Valve>) -> Plumbing {
   runs = valves.map(valve => Runs.of(valve.rooms))
   by_room = index_by_room(runs)
   by_start = index_by_room(runs.map(each => each.starts()))
-  overlaps = List.filled_by(valves.size, id => find_overlaps(id, runs, by_room, by_start))
+  overlaps = List.filled_by(valves.size, id => find_overlaps(id, valves, runs, by_room, by_start))
   Plumbing { valves, runs, overlaps, by_room }
 }
 
@@ -96,6 +100,7 @@ pub fn index_by_room(runs: [Runs]) -> Map<RoomId, List<ValveId>> {
     spec before = by_room
     rooms = each.rooms()
     for at, room in rooms {
+      invariant are_all_rising(by_room)
       invariant every place: RoomId {
         every other: ValveId {
           is_indexed(by_room, place, other)
@@ -118,34 +123,64 @@ pub spec fn is_rising(ids: [Int]) -> Bool {
 }
 
 pub fn listed_at(by_room: Map<RoomId, List<ValveId>>, room: RoomId) -> List<ValveId> {
+  proved require are_all_rising(by_room)
   claim every id: ValveId { result.has(id) == is_indexed(by_room, room, id) }
   claim is_rising(result)
 
   by_room.get(room) else []
 }
 
-fn find_overlaps(
-  id: ValveId,
+// Returns the valves that share a room with `own`. If two do, one of them covers the start of a run
+// of the other. Looking only there meets each valve about once, and not once for each shared room.
+fn find_touching(
+  own: Runs,
   runs: [Runs],
   by_room: Map<RoomId, List<ValveId>>,
   by_start: Map<RoomId, List<ValveId>>,
-) -> List<ValveId> {
-  proved require 0 <= id < runs.size
+) -> Set<ValveId> {
   proved require is_index_of(by_room, runs)
   proved require is_index_of(by_start, runs.map(each => each.starts()))
-  claim every other: ValveId {
-    result.has(other)
-      == (0 <= other < runs.size
-        and runs[id].meets(runs[other])
-        and not are_nested(runs[id], runs[other]))
+  claim every id: ValveId {
+    result.has(id) == (0 <= id < runs.size and own.meets(runs[id]))
+  } by {
+    if 0 <= id < runs.size { meet_at_a_start(own, runs[id]) }
+  }
+
+  listed_at_any(by_room, own.starts()).union(listed_at_any(by_start, own))
+}
+
+fn without_nested(own: Runs, touching: Set<ValveId>, runs: [Runs]) -> List<ValveId> {
+  proved require every id in touching { 0 <= id < runs.size }
+  claim every id: ValveId {
+    result.has(id) == (touching.has(id) and not are_nested(own, runs[id]))
   }
 
   claim is_rising(result)
 
-  // If two valves share a room, one of them covers the start of a run of the other. Looking only
-  // there meets each valve about once, and not once for each room that they share.
-  touching = listed_at_any(by_room, runs[id].starts()).union(listed_at_any(by_start, runs[id]))
-  touching.keys().filter(other => not are_nested(runs[id], runs[other])).sorted()
+  touching.keys().filter(id => not are_nested(own, runs[id])).sorted()
+}
+
+fn find_overlaps(
+  id: ValveId,
+  valves: [Valve],
+  runs: [Runs],
+  by_room: Map<RoomId, List<ValveId>>,
+  by_start: Map<RoomId, List<ValveId>>,
+) -> List<ValveId> {
+  proved require 0 <= id < valves.size and are_runs_of(runs, valves)
+  proved require is_index_of(by_room, runs)
+  proved require is_index_of(by_start, runs.map(each => each.starts()))
+  claim lists_overlaps(result, valves[id], valves)
+  claim is_rising(result)
+
+  prove every other, valve in valves {
+    overlap_without_nesting(valves[id], valve)
+      == (runs[id].meets(runs[other]) and not are_nested(runs[id], runs[other]))
+  } by {
+    runs_overlap_as_rooms_do(valves[id], valve, runs[id], runs[other])
+  }
+
+  without_nested(runs[id], find_touching(runs[id], runs, by_room, by_start), runs)
 }
 
 fn listed_at_any(by_room: Map<RoomId, List<ValveId>>, runs: Runs) -> Set<ValveId> {
@@ -153,8 +188,13 @@ fn listed_at_any(by_room: Map<RoomId, List<ValveId>>, runs: Runs) -> Set<ValveId
     result.has(id) == any room: RoomId { runs.has(room) and is_indexed(by_room, room, id) }
   }
 
+  rooms = runs.rooms()
   var found = Set<ValveId>()
-  for room in runs.rooms() {
+  for at, room in rooms {
+    invariant every id: ValveId {
+      found.has(id) == any done in rooms[..at] { is_indexed(by_room, done, id) }
+    }
+
     if by_room.get(room) is some(ids) { found.extend(ids) }
   }
 
@@ -162,6 +202,11 @@ fn listed_at_any(by_room: Map<RoomId, List<ValveId>>, runs: Runs) -> Set<ValveId
 }
 
 fn are_nested(a: Runs, b: Runs) -> Bool { a.has_all(b) or b.has_all(a) }
+
+proof fn runs_overlap_as_rooms_do(a: Valve, b: Valve, a_runs: Runs, b_runs: Runs) {
+  require a_runs.holds_just(a.rooms), b_runs.holds_just(b.rooms)
+  claim overlap_without_nesting(a, b) == (a_runs.meets(b_runs) and not are_nested(a_runs, b_runs))
+}
 
 pub spec fn trusted(valve: Valve, valves: [Valve]) -> Bool {
   (every flag in valve.flags { not ranges.leaves_doubt(flag.flaw) })

@@ -24,13 +24,50 @@ pub fn Runs.of(rooms: Set<RoomId>) -> Runs {
 
 pub fn Runs.rooms(self) -> List<RoomId> {
   claim every room: RoomId { result.has(room) == @has(room) }
+  claim result.all_distinct(room => room)
 
-  @spans.flat_map(run => List.filled_by(run.end - run.start, at => run.start + at))
+  var found = List<RoomId>()
+  for at, run in @spans {
+    invariant every room: RoomId { found.has(room) == is_during(room, @spans[..at]) }
+    invariant found.all_distinct(room => room)
+
+    for next in run.start..run.end {
+      invariant every room: RoomId {
+        found.has(room) == (is_during(room, @spans[..at]) or run.start <= room < next)
+      }
+
+      invariant found.all_distinct(room => room)
+
+      found.push(next)
+    }
+  }
+
+  found
 }
 
 // Keeps just the first room of each run.
 pub fn Runs.starts(self) -> Runs {
+  claim every room: RoomId {
+    result.has(room) == any run in @spans { run.start == room }
+  }
+
   Runs { spans: @spans.map(run => Span { start: run.start, end: run.start + 1 }) }
+}
+
+// If two share a room, one of them has the start of a run of the other.
+pub proof fn meet_at_a_start(a: Runs, b: Runs) {
+  claim a.meets(b) == (a.starts().meets(b) or a.meets(b.starts()))
+
+  prove every one in a.spans {
+    every other in b.spans {
+      if one.start < other.end and other.start < one.end {
+        a.starts().meets(b) or a.meets(b.starts())
+      }
+    }
+  } by {
+    prove a.starts().has(one.start) and b.starts().has(other.start)
+    prove b.has(one.start) or a.has(other.start)
+  }
 }
 
 pub fn Runs.has_all(self, other: Runs) -> Bool {
