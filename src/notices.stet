@@ -36,6 +36,7 @@ pub fn for_rounds(rooms: [Room], plumbing: Plumbing, work: [Round]) -> List<Noti
   dry_rounds = index_by_room(work.map(round => plumbing.runs[round.valve]))
   var notices = List<Notice>()
   for id, room in rooms {
+    // The rooms so far have just the notices that they're owed, each with the right rounds.
     invariant every other: RoomId {
       (any notice in notices { notice.room == other })
         == (0 <= other < id and is_owed_notice(other, rooms, work, plumbing))

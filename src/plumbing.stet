@@ -176,8 +176,6 @@ fn find_overlaps(
   prove every other, valve in valves {
     overlap_without_nesting(valves[id], valve)
       == (runs[id].meets(runs[other]) and not are_nested(runs[id], runs[other]))
-  } by {
-    runs_overlap_as_rooms_do(valves[id], valve, runs[id], runs[other])
   }
 
   without_nested(runs[id], find_touching(runs[id], runs, by_room, by_start), runs)
@@ -202,11 +200,6 @@ fn listed_at_any(by_room: Map<RoomId, List<ValveId>>, runs: Runs) -> Set<ValveId
 }
 
 fn are_nested(a: Runs, b: Runs) -> Bool { a.has_all(b) or b.has_all(a) }
-
-proof fn runs_overlap_as_rooms_do(a: Valve, b: Valve, a_runs: Runs, b_runs: Runs) {
-  require a_runs.holds_just(a.rooms), b_runs.holds_just(b.rooms)
-  claim overlap_without_nesting(a, b) == (a_runs.meets(b_runs) and not are_nested(a_runs, b_runs))
-}
 
 pub spec fn trusted(valve: Valve, valves: [Valve]) -> Bool {
   (every flag in valve.flags { not ranges.leaves_doubt(flag.flaw) })

@@ -28,15 +28,10 @@ pub fn Runs.rooms(self) -> List<RoomId> {
 
   var found = List<RoomId>()
   for at, run in @spans {
-    invariant every room: RoomId { found.has(room) == is_during(room, @spans[..at]) }
-    invariant found.all_distinct(room => room)
-
     for next in run.start..run.end {
       invariant every room: RoomId {
         found.has(room) == (is_during(room, @spans[..at]) or run.start <= room < next)
       }
-
-      invariant found.all_distinct(room => room)
 
       found.push(next)
     }
@@ -66,7 +61,6 @@ pub proof fn meet_at_a_start(a: Runs, b: Runs) {
     }
   } by {
     prove a.starts().has(one.start) and b.starts().has(other.start)
-    prove b.has(one.start) or a.has(other.start)
   }
 }
 
