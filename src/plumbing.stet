@@ -11,7 +11,7 @@ pub data Valve { name: Text, rooms: Set<RoomId>, is_stuck: Bool, flags: List<Fla
 
 pub type Plumbing {
   pub readonly valves: List<Valve>,
-  pub readonly runs: List<Runs>,  // Each valve's rooms again.
+  pub readonly runs: List<Runs>,  // Each valve's rooms, in the form that's quick to compare.
   // For each valve, those that it overlaps without nesting.
   pub readonly overlaps: List<List<ValveId>>,
   // The valves whose tags cover each room, so that nothing has to compare every pair of valves.

@@ -300,7 +300,7 @@ fn disputed_rooms(corridor: Corridor, ends: Ends, covered: [RoomId]) -> List<Roo
 fn in_just_one(a: [RoomId], b: [RoomId]) -> List<RoomId> {
   claim every id: RoomId { result.has(id) == (a.has(id) != b.has(id)) }
 
-  if a == b { return [] }  // They usually are, and may have thousands of rooms.
+  if a == b { return [] }  // This usual case is much quicker than building the sets.
   (in_a, in_b) = (Set.of(a), Set.of(b))
   (a.filter(id => not in_b.has(id)) + b.filter(id => not in_a.has(id))).sorted()
 }
