@@ -243,11 +243,24 @@ exit codes.
 - A range's rooms, missing ends, padding flag and doubt are compared with a second model, on hotels
   that mix letters, dashes and zeros (src/range_model.tests). It has its own statement of
   `strverscmp`'s order, which is also compared with the C code's on short names.
+- Wherever ditto marks are typed in a file of three rows and two columns, each row is read or the file
+  is refused.
+- Every time of day, with an hour of one digit or two, is read as its one meaning or refused with both.
 - In small hotels, a tag means the same whether the rooms are named like 2-1 or like 2.1.
 - In small hotels of mixed padding, a shortened list reads as exactly its rooms.
 - A hotel with 10,000 rooms, 11,000 valves and 10,000 repairs takes about 0.2 s, even to schedule with
   a year of shifts. With two shifts on every date of the century, and promises that rule them all out,
   it takes about 7 s.
+- A slipped tag such as 101-A or 3A-F runs on to the last numbered room. If every tag has the slip, time
+  and memory grow with the number of valves times the number of rooms. These were measured with a repair
+  in every room, and test/slipped.sh allows the larger of each pair 10 s:
+
+  | Rooms | Tags | `map` | `plan` | `schedule` | Memory |
+  |-|-|-|-|-|-|
+  | 2,000, from 101A to 2050B | 2,000, like 101-A | 1.3 s | 1.2 s | 1.2 s | 120 MB |
+  | 3,000, from 101A to 3050B | 3,000, like 101-A | 2.2 s | 2.2 s | 2.2 s | 270 MB |
+  | 4,800, from 1A to 800F | 800, like 3A-F | 0.6 s | 0.6 s | 0.7 s | 120 MB |
+  | 9,996, from 1A to 1666F | 1,666, like 3A-F | 2.0 s | 2.0 s | 2.0 s | 530 MB |
 
 That no name with a zero byte reaches C is checked at run time, on every call. Nothing can check that
 a tag matches the real pipes.
