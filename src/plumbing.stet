@@ -199,7 +199,11 @@ fn listed_at_any(by_room: Map<RoomId, List<ValveId>>, runs: Runs) -> Set<ValveId
   found
 }
 
-fn are_nested(a: Runs, b: Runs) -> Bool { a.has_all(b) or b.has_all(a) }
+fn are_nested(a: Runs, b: Runs) -> Bool {
+  claim result == (a.covers(b) or b.covers(a))
+
+  a.has_all(b) or b.has_all(a)
+}
 
 pub spec fn trusted(valve: Valve, valves: [Valve]) -> Bool {
   (every flag in valve.flags { not ranges.leaves_doubt(flag.flaw) })
@@ -330,6 +334,9 @@ fn Plumbing.trusted_around(self, rooms: Set<RoomId>) -> List<ValveId> {
   }
 
   needed = Runs.of(rooms)
+
+  // The runs give the rooms' own answer. The proof is slow without this step.
+  prove every id, valve in @valves { @runs[id].covers(needed) == covers(valve.rooms, rooms) }
   nearby.filter(id => @is_trusted(id) and @runs[id].has_all(needed))
 }
 

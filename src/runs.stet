@@ -16,6 +16,12 @@ pub spec fn Runs.meets(self, other: Runs) -> Bool {
   any room: RoomId { @has(room) and other.has(room) }
 }
 
+pub spec fn Runs.covers(self, inner: Runs) -> Bool {
+  every room: RoomId {
+    if inner.has(room) { @has(room) }
+  }
+}
+
 pub fn Runs.of(rooms: Set<RoomId>) -> Runs {
   claim result.holds_just(rooms)
 
@@ -65,9 +71,7 @@ pub proof fn meet_at_a_start(a: Runs, b: Runs) {
 }
 
 pub fn Runs.has_all(self, other: Runs) -> Bool {
-  claim result == every room: RoomId {
-    if other.has(room) { @has(room) }
-  }
+  claim result == @covers(other)
 
   other.spans.all(run => spans.first_outside(@spans, run.start) >= run.end)
 }
