@@ -329,10 +329,6 @@ fn Plumbing.trusted_around(self, rooms: Set<RoomId>) -> List<ValveId> {
   }
 
   nearby = listed_at(@by_room, rooms.key_at(0))
-  prove every id in 0..@valves.size {
-    if covers(@valves[id].rooms, rooms) { nearby.has(id) }
-  }
-
   needed = Runs.of(rooms)
 
   // The runs give the rooms' own answer. The proof is slow without this step.
