@@ -145,13 +145,25 @@ blank, ends the warning.
 - 201-218 leaves out 218A, and nothing is flagged if another tag covers it. Write 201-218A if you mean
   it.
 - 01-09 leaves out 3A. A flag says so, but the valve is still trusted, and 3A gets no notice for it.
-- A tag with two readings covers nothing, and so overlaps nothing. If 4, 5 and 4-5 are all rooms, 4-5
-  is flagged, but a valve that it may overlap is still trusted.
+- A wide tag hides a mistyped room. If 203 is typed 2O3, with a letter O, and the main is tagged 1-204,
+  then a tag covers 2O3 and nothing is flagged. But 201-204 leaves it out, so when that valve is closed,
+  the guest gets no notice and may lose promised water.
+- A flagged tag can put a good valve out of use. 3A-F is taken to run from 3A to the last numbered room,
+  so it may be said to overlap 2A-3F, and then neither is trusted.
+- A flagged tag that covers nothing can hide an overlap. If 209-218 is written 209-18, a valve tagged
+  201-210 is still trusted. A tag with two readings does the same, as 4-5 does if 4, 5 and 4-5 are all
+  rooms.
 - Valves with the same rooms are taken to be on one pipe, so a plan closes just one of them. Separate
   hot and cold lines each need their own valve file and plan.
+- Refills play no part in choosing a valve, even in a tie. So a valve with a slow refill can keep a
+  repair out of the schedule, though another with the same rooms would have let it fit.
 - A repair closes one valve. If no single valve shuts off all of its rooms, it isn't planned.
-- A ditto mark with words after it in its cell, as in `" as above`, looks like the start of a note. If a
-  later cell ends with a quote, the rows between them are taken for part of that note.
+- A ditto mark with words after it in its cell, as in `" as above`, looks like the start of a note, so
+  it's accepted. If a later cell ends with a quote, the rows between them are taken for part of that note.
+- Promises are read from one column alone. Those under a blank heading, or in a second column such as
+  `needs water 2`, are ignored with no warning.
+- Today's date isn't checked, so a past date in the shifts file gets work. Remove old shifts, and check
+  each year.
 - Clock changes are ignored, so every day has 24 hours.
 - Occupancy is the same on every date.
 - A round that's been placed never moves, though another order of placing might fit more.
