@@ -43,3 +43,11 @@ pub const two_floors = Files {
   repairs: "repair,rooms,minutes\nTap,101,30\n",
   shifts: "date,hours\n2027-01-11,09:00-17:00\n",
 }
+
+// Another, with three rooms on each floor and one valve for each.
+pub const six_rooms = Files {
+  rooms: "room,occupied\n101,yes\n102,no\n103,yes\n201,yes\n202,yes\n203,yes\n",
+  valves: "valve,rooms,stuck,refill\nFloor 1,101-103,no,\nFloor 2,201-203,no,\n",
+  repairs: "repair,rooms,minutes\nTap,101,30\n",
+  shifts: "date,hours\n2027-01-11,08:00-12:00\n",
+}
