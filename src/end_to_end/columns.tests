@@ -115,3 +115,19 @@ test "each file's warning is one line, from schedule alone, until the column is 
   files.valves = "valve,rooms,stuck,needs water,refill\nBath,101,no,,\n"
   expect files.schedule() == CommandResult { stdout: warned.stdout }
 }
+
+test "a file's warning is printed even if a later file is refused" with scenarios {
+  files = Files {
+    rooms: "room,occupied,need water\n101,yes,8:00-9:00\n102,no,\n",
+    valves: "valve,rooms,stuck\nFloor 1,101-102,maybe\n",
+    repairs: "repair,rooms,minutes\nTap,101,30\n",
+    shifts: "date,hours\n2027-01-11,08:00-12:00\n",
+  }
+
+  expected = """
+    shutoff: warning: rooms: there's no column named needs water; ignoring "need water"
+    shutoff: valves: line 2: the stuck cell must be yes or no, but it's maybe
+
+    """
+  expect files.schedule() == CommandResult { exit_code: 2, stderr: expected }
+}

@@ -176,3 +176,75 @@ test "a repair that can't be planned is listed with the reason, and the rest go 
     """
   expect files.plan() == CommandResult { exit_code: 1, stdout: expected }
 }
+
+test "a map lists the tags that padding or a dash leaves in doubt" with scenarios {
+  files = Files {
+    rooms: "room,occupied\n2,yes\n03,yes\n4,yes\n5,no\n4-5,yes\n6,yes\n",
+    valves: """
+      valve,rooms,stuck
+      Main,03; 2; 4; 4-5-6,no
+      Suite,4-5,no
+      Front,2-4,no
+      Bath,06,no
+
+      """,
+  }
+
+  expected = """
+    Plumbing map
+      Main: 03, 2, 4, 4-5, 5, 6 (6 rooms)
+
+    Not trusted
+      Front: 2, 4 (2 rooms)
+      Suite: no rooms
+      Bath: no rooms
+
+    Tag problems
+      Suite: "4-5" can be read in more than one way
+      Front: "2-4" has inconsistent zero padding, which decides whether it covers 03
+      Bath: "06" names 06, which isn't a room
+      Bath: "06" covers no rooms
+      Bath: "06" has inconsistent zero padding: 06 and 6
+
+    """
+  expect files.map() == CommandResult { exit_code: 1, stdout: expected }
+}
+
+test "a range of dashed names may use any dash, and a missing one covers nothing" with scenarios {
+  files = Files {
+    rooms: "room,occupied\n3-1,yes\n2-10,no\n2-2,yes\n2-1,yes\n",
+    valves: """
+      valve,rooms,stuck
+      Main,2-1–3-1,no
+      Floor 2,2-1 — 2-10,no
+      Bath,2-2,no
+      Old bath,2-3,no
+
+      """,
+    repairs: "repair,rooms\nTap,2-2\nCeiling leak,2-10; 3-1\nWall leak,2-1-2-2\n",
+  }
+
+  expected = """
+    Work rounds
+      Round 1: close Floor 2
+        Water off: 2-1 to 2-10 (3 rooms)
+        Repair in 2-1, 2-2: Wall leak
+      Round 2: close Main
+        Water off: 2-1 to 3-1 (4 rooms)
+        Repair in 2-10, 3-1: Ceiling leak
+      Round 3: close Bath
+        Water off: 2-2 (1 room)
+        Repair in 2-2: Tap
+
+    Notices
+      Room 2-1: Your water will be off for repairs during rounds 1 and 2.
+      Room 2-2: Your water will be off for repairs during rounds 1, 2 and 3.
+      Room 3-1: Your water will be off for repairs during round 2.
+
+    Tag problems
+      Old bath: "2-3" names 2-3, which isn't a room
+      Old bath: "2-3" covers no rooms
+
+    """
+  expect files.plan() == CommandResult { stdout: expected }
+}

@@ -105,3 +105,47 @@ test "a stuck or untrusted valve's rooms count as covered" with scenarios {
     """
   expect files.map() == CommandResult { exit_code: 1, stdout: expected }
 }
+
+test "the first of two equal valves feeds the rest, and an overlap lists all that is shared"
+    with scenarios {
+  files = Files {
+    rooms: """
+      room,occupied
+      101,yes
+      102,yes
+      103,yes
+      103A,yes
+      104,yes
+      105,yes
+      106,yes
+      107,yes
+      108,yes
+
+      """,
+    valves: """
+      valve,rooms,stuck
+      Main,101-108,yes
+      Street,101-108,no
+      East,101-104; 107,no
+      West,102-105; 107-108,no
+      Bath 106,106,no
+
+      """,
+  }
+
+  expected = """
+    Plumbing map
+      Main (stuck): 101 to 103, 103A, 104 to 108 (9 rooms)
+        Bath 106: 106 (1 room)
+      Street: 101 to 103, 103A, 104 to 108 (9 rooms)
+
+    Not trusted
+      East: 101 to 103, 103A, 104, 107 (6 rooms)
+      West: 102, 103, 103A, 104, 105, 107, 108 (7 rooms)
+
+    Tag problems
+      East and West overlap without nesting: both claim 102, 103, 103A, 104, 107
+
+    """
+  expect files.map() == CommandResult { exit_code: 1, stdout: expected }
+}

@@ -70,3 +70,31 @@ test "a round names the rooms that only zero padding keeps from a notice" with s
   expect files.plan() == CommandResult { stdout: expected }
   expect files.map().exit_code == 1
 }
+
+test "rooms that padding leaves out are named for a repair too, though another tag covers them"
+    with scenarios {
+  files = Files {
+    rooms: "room,occupied\n01,yes\n3A,yes\n3B,no\n09,yes\n",
+    valves: "valve,rooms,stuck\nMain,01; 09; 3A-3B,no\nWing,01-09,no\n",
+    repairs: "repair,rooms\nTap,01\nLeak,01-09\n",
+  }
+
+  expected = """
+    Work rounds
+      Round 1: close Wing
+        Water off: 01, 09 (2 rooms)
+        Check the tag: "01-09" leaves out 3A, 3B only because of zero padding
+        Repair in 01: Tap
+        Repair in 01, 09: Leak
+          Check the rooms: "01-09" leaves out 3A, 3B only because of zero padding
+
+    Notices
+      Room 01: Your water will be off for repairs during round 1.
+      Room 09: Your water will be off for repairs during round 1.
+
+    Tag problems
+      Wing: "01-09" leaves out 3A, 3B only because of zero padding
+
+    """
+  expect files.plan() == CommandResult { stdout: expected }
+}

@@ -174,3 +174,23 @@ test "a refill never takes a guest's promised water" with scenarios {
     """
   expect files.schedule() == CommandResult { exit_code: 1, stdout: expected }
 }
+
+test "a refill breaks no tie between valves, so a slow one can keep a repair out" with scenarios {
+  files = Files {
+    rooms: "room,occupied,needs water\n101,yes,9:00-7:00\n102,yes,\n",
+    valves: "valve,rooms,stuck,refill\nSlow,101-102,no,120\nQuick,101-102,no,0\n",
+    repairs: "repair,rooms,minutes\nTap,102,30\n",
+    shifts: "date,hours\n2027-01-11,08:00-12:00\n",
+  }
+
+  expected = """
+    Work rounds
+      none
+
+    Not planned
+      Tap: no free 30 minutes to close Slow
+        Water is needed in 101
+
+    """
+  expect files.schedule() == CommandResult { exit_code: 1, stdout: expected }
+}

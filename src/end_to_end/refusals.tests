@@ -120,3 +120,48 @@ test "a note may have several lines, begin with a comma, or be a quoted ditto ma
     """
   expect files.plan() == CommandResult { stdout: expected }
 }
+
+test "a room that's listed twice is named before an earlier bad promise" with scenarios {
+  files = Files {
+    rooms: "room,occupied,needs water\n101,yes,mornings\n102,no,\n101,no,\n",
+    valves: "valve,rooms,stuck\nFloor 1,101-102,no\n",
+    repairs: "repair,rooms,minutes\nTap,101,30\n",
+    shifts: "date,hours\n2027-01-11,08:00-12:00\n",
+  }
+
+  expect files.schedule() == refusal("rooms: line 4: room 101 is listed twice")
+}
+
+test "a repair's blank cell is named before a missing minutes column" with scenarios {
+  files = Files {
+    rooms: "room,occupied\n101,yes\n102,no\n",
+    valves: "valve,rooms,stuck\nFloor 1,101-102,no\n",
+    repairs: "repair,rooms\nTap,101\nSink,\n",
+    shifts: "date,hours\n2027-01-11,08:00-12:00\n",
+  }
+
+  expect files.schedule() == refusal("repairs: line 3: the rooms cell is blank")
+}
+
+test "a file's header comes first, then its shape, its rows, and what only schedule reads"
+    with scenarios {
+  var files = two_floors
+  for (valves, problem) in [
+    ("valve,rooms,refill,refill\na,101,x,\nb\n", "line 1: there's no column named stuck"),
+    (
+      "valve,rooms,stuck,refill,refill\na,101,,x,\nb\n",
+      "line 3: a row has a different number of cells than the header",
+    ),
+    ("valve,rooms,stuck,refill,refill\na,101,n,x,\nb,102,,,\n", "line 3: the stuck cell is blank"),
+    ("valve,rooms,stuck,refill,refill\na,101,n,x,\n", "line 1: two columns are named refill"),
+  ] {
+    files.valves = valves
+    expect files.schedule() == refusal("valves: {problem}")
+  }
+}
+
+test "of two bad promises, the first in the file is named, whatever the corridor's order"
+    with scenarios {
+  files = Files { ..two_floors, rooms: "room,occupied,needs water\n102,y,;\n101,y,mornings\n" }
+  expect files.schedule() == refusal("rooms: line 2: the needs water cell has no times")
+}
