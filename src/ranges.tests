@@ -1,11 +1,11 @@
-import ./corridor { Room }
+import ./fixtures { corridor_of, subsets }
 import ./range_model { Name, Verdict }
 
 data Outcome { rooms: Text, flaws: List<Flaw> = [] }
 
 // Both `names` and the outcome's rooms are names with spaces between them.
 fn expanded(names: Str, written: Str) -> Outcome {
-  corridor = Corridor.new(names.words().map(name => Room { name, is_occupied: true }))
+  corridor = corridor_of(names.words().map(name => copy name))
   expansion = expand(corridor, written)
   Outcome {
     rooms: expansion.rooms.keys().sorted().map(id => corridor.rooms[id].name).join(" "),
@@ -46,9 +46,14 @@ test "a missing end that's unlike the nearest room looks like a slip" {
   expect expanded(hotel, "3A-F").flaws == [:missing_end("F"), :unlike_end("F", "301")]
 }
 
-test "a small letter, which sorts after every capital, can't stretch a trusted range" {
+test "an end with a small letter, which sorts after every capital, is flagged as a slip" {
   expect expanded("3A 3F 3H", "3A-3f")
     == Outcome { rooms: "3A 3F 3H", flaws: [:missing_end("3f"), :unlike_end("3f", "3H")] }
+}
+
+test "an end with a look-alike letter from another alphabet is flagged as a slip" {
+  end = "3\u{421}"  // This is the Cyrillic letter that looks like C.
+  expect expanded("3A 3C 3H", "3A-{end}").flaws == [:missing_end(end), :unlike_end(end, "3H")]
 }
 
 test "a backwards range between real rooms has its forward rooms and flags, and then its own" {
@@ -139,11 +144,6 @@ test "uneven padding is flagged when the rooms' letters aren't English" {
   expect expanded("01A 3Ö 05A", "01A-05A").flaws == [:misplaced("3Ö")]
 }
 
-test "a letter from another alphabet, which may look the same, can't stretch a trusted range" {
-  end = "3\u{421}"  // This is the Cyrillic letter that looks like C.
-  expect expanded("3A 3C 3H", "3A-{end}").flaws == [:missing_end(end), :unlike_end(end, "3H")]
-}
-
 test "a room that padding leaves out of a range, or brings into it, is named" {
   expect expanded("1 2 03 4", "1-4") == Outcome { rooms: "1 2 4", flaws: [:misplaced("03")] }
   expect expanded("1 05 12", "05-12") == Outcome { rooms: "05 1 12", flaws: [:misplaced("1")] }
@@ -190,12 +190,7 @@ test "padding is flagged unless one width explains a range's ends and the rooms 
   choices = numbers
     .flat_map(number => widths.map(width => Padded { number, width }))
     .filter(choice => choice.name().size == choice.width)
-  var hotels: List<List<Padded>> = [[]]
-  for room in choices {
-    hotels.append(hotels.filter(rooms => rooms.size < 3).map(rooms => rooms + [room]))
-  }
-
-  for rooms in hotels {
+  for rooms in subsets(choices).filter(each => each.size <= 3) {
     for first in choices {
       for last in choices { check_padding(rooms, first, last) }
     }
@@ -252,7 +247,7 @@ fn verdict(corridor: Corridor, written: Str) -> Verdict {
 // Tries every range whose ends are among the rooms and the missing names.
 fn check_ranges(listed: [Name], missing: [Name]) {
   rooms = Map.of(listed, room => (room.written(), room)).values()
-  corridor = Corridor.new(rooms.map(room => Room { name: room.written(), is_occupied: true }))
+  corridor = corridor_of(rooms.map(room => room.written()))
   for first in rooms + missing {
     for last in rooms + missing {
       tag = "{first.written()}-{last.written()}"
@@ -284,9 +279,7 @@ test "ranges of names with letters, dashes and zeros match the model" (
 
 // Random names seldom share a numbering, so these try every hotel made from a few that do.
 fn check_every_hotel(names: [Name]) {
-  var hotels: List<List<Name>> = [[]]
-  for name in names { hotels.append(hotels.map(rooms => rooms + [name])) }
-  for rooms in hotels {
+  for rooms in subsets(names) {
     check_ranges(rooms, names.filter(name => not rooms.has(name)))
   }
 }
@@ -321,11 +314,9 @@ fn dotted(name: Str) -> Text { name.replace("-", ".") }
 
 // Tries every single room and every range, in every hotel that's made from these names.
 fn check_dashes_as_dots(names: [Text]) {
-  var hotels: List<List<Text>> = [[]]
-  for name in names { hotels.append(hotels.map(rooms => rooms + [name])) }
   tags = names.map(name => List.filled(1, name))
     + names.flat_map(first => names.map(last => List.filled(1, first) + [last]))
-  for rooms in hotels.filter(each => not each.is_empty()) {
+  for rooms in subsets(names).filter(each => not each.is_empty()) {
     listed = rooms.join(" ")
     for ends in tags {
       tag = ends.join("-")

@@ -1,3 +1,5 @@
+import ./fixtures { corridor_of, subsets }
+
 // Reads a list as a person would. "08 to 12" means the rooms from 8 to 12 that are padded like 08.
 fn read_list(list: Str, names: [Text], wing: Str) -> List<Text> {
   var meant = List<Text>()
@@ -15,18 +17,11 @@ fn read_list(list: Str, names: [Text], wing: Str) -> List<Text> {
 
 fn to_number(digits: Str) -> Int { digits.to_int() else panic("a room has a number") }
 
-fn subsets(items: [Int]) -> List<List<Int>> {
-  var found: List<List<Int>> = [[]]
-  for item in items { found.append(found.map(subset => subset + [item])) }
-  found
-}
-
 test "however the rooms are padded, a list reads as exactly its rooms" {
   wing = each("", "B-")
   numbers = ["001", "002", "010", "01", "03", "09", "1", "2", "10", "11", "100"]
-  for hotel in subsets(List.filled_by(numbers.size, at => at)).filter(each => each.size > 1) {
-    corridor =
-      Corridor.new(hotel.map(at => Room { name: "{wing}{numbers[at]}", is_occupied: true }))
+  for hotel in subsets(numbers).filter(each => each.size > 1) {
+    corridor = corridor_of(hotel.map(number => "{wing}{number}"))
     names = corridor.rooms.map(room => room.name)
 
     // The last turn leaves out no room.

@@ -1,8 +1,8 @@
-import ./corridor { Room }
+import ./fixtures { rooms_1_to_9 }
 
-// The hotel has rooms 1 to 9. Returns each round as "valve: repairs", and then the unplanned.
+// Returns each round as "valve: repairs", and then the unplanned.
 fn scheduled(places: [Str]) -> List<Text> {
-  corridor = Corridor.new(List.filled_by(9, at => Room { name: "{at + 1}", is_occupied: true }))
+  corridor = rooms_1_to_9()
   valves = "valve,rooms,stuck\nmain,1-8,no\nwest,5-8,no\neast,1-4,no\nbath,2,yes\nsink,3,no\n"
   plumbing = Plumbing.read(valves, corridor)
   repairs =

@@ -1,9 +1,7 @@
+import ./fixtures { subsets }
+
 // Every set of the rooms 0 to 5.
-fn small_sets() -> List<Set<RoomId>> {
-  var found: List<List<RoomId>> = [[]]
-  for room in [3, 0, 5, 1, 4, 2] { found.append(found.map(rooms => rooms + [room])) }
-  found.map(rooms => Set.of(rooms))
-}
+fn small_sets() -> List<Set<RoomId>> { subsets([3, 0, 5, 1, 4, 2]).map(rooms => Set.of(rooms)) }
 
 test "neighbors make one run, in whatever order they come" {
   found = Runs.of(Set.of([7, 2, 3, 1, 5, 8]))

@@ -1,0 +1,16 @@
+// Helpers that the tests of several modules share.
+import ./corridor { Corridor, Room }
+
+// Every room is occupied.
+pub fn corridor_of(names: [Text]) -> Corridor {
+  Corridor.new(names.map(name => Room { name, is_occupied: true }))
+}
+
+pub fn rooms_1_to_9() -> Corridor { corridor_of(List.filled_by(9, at => "{at + 1}")) }
+
+// Each subset keeps the items' order.
+pub fn subsets<T: Copy>(items: [T]) -> List<List<T>> {
+  var found: List<List<T>> = [[]]
+  for item in items { found.append(found.map(subset => subset + [item])) }
+  found
+}
