@@ -1,6 +1,6 @@
 // The plumber's free time, from which each shutoff takes the earliest that suits it.
 import ./promises { Shutoff }
-import ./spans { Span, are_apart, is_during }
+import ./spans { Span, are_apart, is_inside }
 
 pub type Outcome =
   | booked(Span)  // The plumber's working time, without the refill.
@@ -25,7 +25,7 @@ pub fn book_all(shutoffs: [Shutoff], shifts: [Span]) -> List<Outcome> {
   for at, id in turns {
     invariant every minute: Int {
       diary.is_free(minute)
-        == (is_during(minute, shifts) and every outcome in outcomes { not outcome.takes(minute) })
+        == (is_inside(minute, shifts) and every outcome in outcomes { not outcome.takes(minute) })
     }
 
     invariant every waiting in turns[at..] { outcomes[waiting] is :no_time }
@@ -45,7 +45,7 @@ pub fn book_all(shutoffs: [Shutoff], shifts: [Span]) -> List<Outcome> {
 spec fn is_allowed(span: Span, shutoff: Shutoff, shifts: [Span]) -> Bool {
   span.end - span.start == shutoff.minutes
     and shutoff.may_start(span.start)
-    and every minute in span.start..span.end { is_during(minute, shifts) }
+    and every minute in span.start..span.end { is_inside(minute, shifts) }
 }
 
 spec fn Outcome.overlaps(self, other: Outcome) -> Bool {
@@ -60,7 +60,7 @@ spec fn never_overlap(outcomes: [Outcome]) -> Bool {
 
 // The plumber is on a shift, and isn't working on any other shutoff.
 spec fn is_spare(minute: Int, id: Int, shifts: [Span], outcomes: [Outcome]) -> Bool {
-  is_during(minute, shifts) and every at, other in outcomes { at == id or not other.takes(minute) }
+  is_inside(minute, shifts) and every at, other in outcomes { at == id or not other.takes(minute) }
 }
 
 spec fn never_waits(id: Int, shutoff: Shutoff, shifts: [Span], outcomes: [Outcome]) -> Bool {
@@ -76,7 +76,7 @@ spec fn never_waits(id: Int, shutoff: Shutoff, shifts: [Span], outcomes: [Outcom
 type Diary { free: List<Span> }
   claim are_apart(@free)
 
-spec fn Diary.is_free(self, minute: Int) -> Bool { is_during(minute, @free) }
+spec fn Diary.is_free(self, minute: Int) -> Bool { is_inside(minute, @free) }
 
 spec fn Diary.has_time(self, start: Int, length: Int) -> Bool {
   every minute in start..start + length { @is_free(minute) }
@@ -91,7 +91,7 @@ spec fn Outcome.takes(self, minute: Int) -> Bool {
 }
 
 fn Diary.new(shifts: [Span]) -> Diary {
-  claim every minute: Int { result.is_free(minute) == is_during(minute, shifts) }
+  claim every minute: Int { result.is_free(minute) == is_inside(minute, shifts) }
 
   Diary { free: spans.joined(shifts) }
 }

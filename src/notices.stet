@@ -2,7 +2,7 @@
 import ./corridor { Room, RoomId }
 import ./plumbing { Plumbing, index_by_room, is_rising, listed_at }
 import ./rounds { Round }
-import ./spans { Span, are_apart, is_during }
+import ./spans { Span, are_apart, is_inside }
 import ./timetable { Booking }
 
 // `rounds` has the positions of the rounds that leave the room dry.
@@ -73,7 +73,7 @@ pub fn for_bookings(rooms: [Room], plumbing: Plumbing, booked: [Booking]) -> Lis
   // A notice gives exactly the minutes when its room has no water, refills included.
   claim every notice in result {
     every minute: Int {
-      is_during(minute, notice.times) == is_off(notice.room, minute, booked, plumbing)
+      is_inside(minute, notice.times) == is_off(notice.room, minute, booked, plumbing)
     }
   }
 
@@ -86,7 +86,7 @@ pub fn for_bookings(rooms: [Room], plumbing: Plumbing, booked: [Booking]) -> Lis
 fn times_of(rounds: [Int], booked: [Booking]) -> List<Span> {
   claim are_apart(result)
   claim every minute: Int {
-    is_during(minute, result) == any at, booking in booked {
+    is_inside(minute, result) == any at, booking in booked {
       rounds.has(at) and booking.span.start <= minute < booking.span.end + booking.refill
     }
   }

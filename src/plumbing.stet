@@ -1,7 +1,7 @@
 // Works out which valves can be trusted, which feed which, and which to close for a repair.
 import ./corridor { Corridor, RoomId }
 import ./ranges { Flag }
-import ./runs { Runs, meet_at_a_start }
+import ./room_set { RoomSet, meet_at_a_start }
 import ./sheet
 
 // A valve's position in its file.
@@ -11,7 +11,7 @@ pub data Valve { name: Text, rooms: Set<RoomId>, is_stuck: Bool, flags: List<Fla
 
 pub type Plumbing {
   pub readonly valves: List<Valve>,
-  pub readonly runs: List<Runs>,  // Each valve's rooms, in the form that's quick to compare.
+  pub readonly runs: List<RoomSet>,  // Each valve's rooms, in the form that's quick to compare.
   // For each valve, those that it overlaps without nesting.
   pub readonly overlaps: List<List<ValveId>>,
   // The valves whose tags cover each room, so that nothing has to compare every pair of valves.
@@ -40,7 +40,7 @@ spec fn lists_overlaps(listed: [ValveId], valve: Valve, valves: [Valve]) -> Bool
   }
 }
 
-spec fn are_runs_of(runs: [Runs], valves: [Valve]) -> Bool {
+spec fn are_runs_of(runs: [RoomSet], valves: [Valve]) -> Bool {
   runs.size == valves.size and every id, valve in valves { runs[id].holds_just(valve.rooms) }
 }
 
@@ -52,7 +52,7 @@ pub spec fn are_all_rising(by_room: Map<RoomId, List<ValveId>>) -> Bool {
   every _, ids in by_room { is_rising(ids) }
 }
 
-pub spec fn is_index_of(by_room: Map<RoomId, List<ValveId>>, runs: [Runs]) -> Bool {
+pub spec fn is_index_of(by_room: Map<RoomId, List<ValveId>>, runs: [RoomSet]) -> Bool {
   are_all_rising(by_room) and every room: RoomId {
     every id: ValveId {
       is_indexed(by_room, room, id) == (0 <= id < runs.size and runs[id].has(room))
@@ -82,7 +82,7 @@ pub fn Plumbing.read(csv: Str, corridor: Corridor) -> Plumbing {
 pub fn Plumbing.new(take valves: List<Valve>) -> Plumbing {
   claim result.valves == old valves
 
-  runs = valves.map(valve => Runs.of(valve.rooms))
+  runs = valves.map(valve => RoomSet.of(valve.rooms))
   by_room = index_by_room(runs)
   by_start = index_by_room(runs.map(each => each.starts()))
   overlaps = List.filled_by(valves.size, id => find_overlaps(id, valves, runs, by_room, by_start))
@@ -90,7 +90,7 @@ pub fn Plumbing.new(take valves: List<Valve>) -> Plumbing {
 }
 
 // Returns, for each room, the positions in `runs` of those that have it.
-pub fn index_by_room(runs: [Runs]) -> Map<RoomId, List<ValveId>> {
+pub fn index_by_room(runs: [RoomSet]) -> Map<RoomId, List<ValveId>> {
   claim is_index_of(result, runs)
 
   var by_room = Map<RoomId, List<ValveId>>()
@@ -133,8 +133,8 @@ pub fn listed_at(by_room: Map<RoomId, List<ValveId>>, room: RoomId) -> List<Valv
 // Returns the valves that share a room with `own`. If two do, one of them covers the start of a run
 // of the other. Looking only there meets each valve about once, and not once for each shared room.
 fn find_touching(
-  own: Runs,
-  runs: [Runs],
+  own: RoomSet,
+  runs: [RoomSet],
   by_room: Map<RoomId, List<ValveId>>,
   by_start: Map<RoomId, List<ValveId>>,
 ) -> Set<ValveId> {
@@ -149,7 +149,7 @@ fn find_touching(
   listed_at_any(by_room, own.starts()).union(listed_at_any(by_start, own))
 }
 
-fn without_nested(own: Runs, touching: Set<ValveId>, runs: [Runs]) -> List<ValveId> {
+fn without_nested(own: RoomSet, touching: Set<ValveId>, runs: [RoomSet]) -> List<ValveId> {
   proved require every id in touching { 0 <= id < runs.size }
   claim every id: ValveId {
     result.has(id) == (touching.has(id) and not are_nested(own, runs[id]))
@@ -163,7 +163,7 @@ fn without_nested(own: Runs, touching: Set<ValveId>, runs: [Runs]) -> List<Valve
 fn find_overlaps(
   id: ValveId,
   valves: [Valve],
-  runs: [Runs],
+  runs: [RoomSet],
   by_room: Map<RoomId, List<ValveId>>,
   by_start: Map<RoomId, List<ValveId>>,
 ) -> List<ValveId> {
@@ -181,7 +181,7 @@ fn find_overlaps(
   without_nested(runs[id], find_touching(runs[id], runs, by_room, by_start), runs)
 }
 
-fn listed_at_any(by_room: Map<RoomId, List<ValveId>>, runs: Runs) -> Set<ValveId> {
+fn listed_at_any(by_room: Map<RoomId, List<ValveId>>, runs: RoomSet) -> Set<ValveId> {
   claim every id: ValveId {
     result.has(id) == any room: RoomId { runs.has(room) and is_indexed(by_room, room, id) }
   }
@@ -199,7 +199,7 @@ fn listed_at_any(by_room: Map<RoomId, List<ValveId>>, runs: Runs) -> Set<ValveId
   found
 }
 
-fn are_nested(a: Runs, b: Runs) -> Bool {
+fn are_nested(a: RoomSet, b: RoomSet) -> Bool {
   claim result == (a.covers(b) or b.covers(a))
 
   a.has_all(b) or b.has_all(a)
@@ -329,7 +329,7 @@ fn Plumbing.trusted_around(self, rooms: Set<RoomId>) -> List<ValveId> {
   }
 
   nearby = listed_at(@by_room, rooms.key_at(0))
-  needed = Runs.of(rooms)
+  needed = RoomSet.of(rooms)
 
   // The runs give the rooms' own answer. The proof is slow without this step.
   prove every id, valve in @valves { @runs[id].covers(needed) == covers(valve.rooms, rooms) }

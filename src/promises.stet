@@ -1,7 +1,7 @@
 // The hours when guests have been promised water, every day, and the shutoffs that those rule out.
 import ./corridor { Corridor }
 import ./sheet
-import ./spans { Span, are_apart, is_during }
+import ./spans { Span, are_apart, is_inside }
 import ./times { Hours, minutes_per_day }
 
 pub const column = "needs water"
@@ -43,7 +43,7 @@ pub type Shutoff {
 }
   claim @minutes > 0 and @refill >= 0 and are_apart(@barred)
   claim every start in 0..2 * minutes_per_day {
-    is_during(start, @barred) != keeps_promises(start, @minutes + @refill, @promised)
+    is_inside(start, @barred) != keeps_promises(start, @minutes + @refill, @promised)
   }
 
 pub spec fn Shutoff.may_start(self, start: Int) -> Bool {
@@ -59,9 +59,9 @@ pub fn Shutoff.new(minutes: Int, promised: [Hours], refill: Int = 0) -> Shutoff 
   // A promise may reach into the two days from the day before, and a shutoff into the day after.
   barred = promised.flat_map(hours => [-1, 0, 1, 2].map(day => barred_by(hours, day, dry_for)))
   prove every start in 0..2 * minutes_per_day {
-    is_during(start, barred) != keeps_promises(start, dry_for, promised)
+    is_inside(start, barred) != keeps_promises(start, dry_for, promised)
   } by {
-    prove is_during(start, barred) == is_barred(start, dry_for, promised)
+    prove is_inside(start, barred) == is_barred(start, dry_for, promised)
     four_days_suffice(start, dry_for, promised)
   }
 

@@ -5,7 +5,7 @@ import ./notices { Notice, TimedNotice }
 import ./plumbing { Plumbing, ValveId }
 import ./ranges { Flag }
 import ./rounds { Repair, RepairId, Round, Schedule }
-import ./runs { Runs }
+import ./room_set { RoomSet }
 import ./spans { Span }
 import ./times
 import ./timetable { Booking, Miss, Timetable }
@@ -190,13 +190,15 @@ fn counted_rooms(corridor: Corridor, rooms: Set<RoomId>) -> Text {
   "{room_list(corridor, rooms)} ({rooms.size.with_noun("room")})"
 }
 
-fn room_list(corridor: Corridor, rooms: Set<RoomId>) -> Text { run_list(corridor, Runs.of(rooms)) }
+fn room_list(corridor: Corridor, rooms: Set<RoomId>) -> Text {
+  run_list(corridor, RoomSet.of(rooms))
+}
 
 // Shortens each run of neighbors, but only while they're named and padded alike, so that a 3A
 // between 3 and 4 is seen, and so is a 03 between 01 and 2.
-fn run_list(corridor: Corridor, runs: Runs) -> Text {
+fn run_list(corridor: Corridor, runs: RoomSet) -> Text {
   var parts = List<Text>()
-  for run in runs.spans {
+  for run in runs.runs {
     var start = run.start
     while start < run.end {
       end = min(corridor.break_after(start) else run.end, run.end)

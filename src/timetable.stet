@@ -5,7 +5,7 @@ import ./plumbing { Plumbing }
 import ./promises { Shutoff, is_promised }
 import ./rounds { Round }
 import ./sheet
-import ./spans { Span, is_during }
+import ./spans { Span, is_inside }
 import ./times { Hours }
 
 pub type RepairMinutes = Int where 1 <= it <= 1440
@@ -68,7 +68,7 @@ pub fn for_rounds(rooms: [Room], plumbing: Plumbing, work: [Round], timing: Timi
 
   // Every round lies within the shifts, lasts as long as its repairs need, and overlaps no other.
   claim every booking in result.booked {
-    every minute in booking.span.start..booking.span.end { is_during(minute, timing.shifts) }
+    every minute in booking.span.start..booking.span.end { is_inside(minute, timing.shifts) }
   }
 
   claim every booking in result.booked {

@@ -1,42 +1,42 @@
 // Sets of rooms, as runs of neighbors. A tag may cover thousands of rooms, but in only a few runs,
 // so this is the quick way to compare two tags.
 import ./corridor { RoomId }
-import ./spans { Span, are_apart, is_during }
+import ./spans { Span, are_apart, is_inside }
 
-pub type Runs { pub readonly spans: List<Span> }
-  claim are_apart(@spans)
+pub type RoomSet { pub readonly runs: List<Span> }
+  claim are_apart(@runs)
 
-pub spec fn Runs.has(self, room: RoomId) -> Bool { is_during(room, @spans) }
+pub spec fn RoomSet.has(self, room: RoomId) -> Bool { is_inside(room, @runs) }
 
-pub spec fn Runs.holds_just(self, rooms: Set<RoomId>) -> Bool {
+pub spec fn RoomSet.holds_just(self, rooms: Set<RoomId>) -> Bool {
   every room: RoomId { @has(room) == rooms.has(room) }
 }
 
-pub spec fn Runs.meets(self, other: Runs) -> Bool {
+pub spec fn RoomSet.meets(self, other: RoomSet) -> Bool {
   any room: RoomId { @has(room) and other.has(room) }
 }
 
-pub spec fn Runs.covers(self, inner: Runs) -> Bool {
+pub spec fn RoomSet.covers(self, inner: RoomSet) -> Bool {
   every room: RoomId {
     if inner.has(room) { @has(room) }
   }
 }
 
-pub fn Runs.of(rooms: Set<RoomId>) -> Runs {
+pub fn RoomSet.of(rooms: Set<RoomId>) -> RoomSet {
   claim result.holds_just(rooms)
 
-  Runs { spans: spans.joined(rooms.keys().map(room => Span { start: room, end: room + 1 })) }
+  RoomSet { runs: spans.joined(rooms.keys().map(room => Span { start: room, end: room + 1 })) }
 }
 
-pub fn Runs.rooms(self) -> List<RoomId> {
+pub fn RoomSet.rooms(self) -> List<RoomId> {
   claim every room: RoomId { result.has(room) == @has(room) }
   claim result.all_distinct(room => room)
 
   var found = List<RoomId>()
-  for at, run in @spans {
+  for at, run in @runs {
     for next in run.start..run.end {
       invariant every room: RoomId {
-        found.has(room) == (is_during(room, @spans[..at]) or run.start <= room < next)
+        found.has(room) == (is_inside(room, @runs[..at]) or run.start <= room < next)
       }
 
       found.push(next)
@@ -47,20 +47,20 @@ pub fn Runs.rooms(self) -> List<RoomId> {
 }
 
 // Keeps just the first room of each run.
-pub fn Runs.starts(self) -> Runs {
+pub fn RoomSet.starts(self) -> RoomSet {
   claim every room: RoomId {
-    result.has(room) == any run in @spans { run.start == room }
+    result.has(room) == any run in @runs { run.start == room }
   }
 
-  Runs { spans: @spans.map(run => Span { start: run.start, end: run.start + 1 }) }
+  RoomSet { runs: @runs.map(run => Span { start: run.start, end: run.start + 1 }) }
 }
 
 // If two share a room, one of them has the start of a run of the other.
-pub proof fn meet_at_a_start(a: Runs, b: Runs) {
+pub proof fn meet_at_a_start(a: RoomSet, b: RoomSet) {
   claim a.meets(b) == (a.starts().meets(b) or a.meets(b.starts()))
 
-  prove every one in a.spans {
-    every other in b.spans {
+  prove every one in a.runs {
+    every other in b.runs {
       if one.start < other.end and other.start < one.end {
         a.starts().meets(b) or a.meets(b.starts())
       }
@@ -70,17 +70,17 @@ pub proof fn meet_at_a_start(a: Runs, b: Runs) {
   }
 }
 
-pub fn Runs.has_all(self, other: Runs) -> Bool {
+pub fn RoomSet.has_all(self, other: RoomSet) -> Bool {
   claim result == @covers(other)
 
-  other.spans.all(run => spans.first_outside(@spans, run.start) >= run.end)
+  other.runs.all(run => spans.first_outside(@runs, run.start) >= run.end)
 }
 
-pub fn Runs.intersection(self, other: Runs) -> Runs {
-  (few, many) = if @spans.size <= other.spans.size {
-    (@spans[..], other.spans[..])
+pub fn RoomSet.intersection(self, other: RoomSet) -> RoomSet {
+  (few, many) = if @runs.size <= other.runs.size {
+    (@runs[..], other.runs[..])
   } else {
-    (other.spans[..], @spans[..])
+    (other.runs[..], @runs[..])
   }
 
   var shared = List<Span>()
@@ -91,5 +91,5 @@ pub fn Runs.intersection(self, other: Runs) -> Runs {
     }
   }
 
-  Runs { spans: spans.joined(shared) }
+  RoomSet { runs: spans.joined(shared) }
 }
