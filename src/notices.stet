@@ -33,7 +33,7 @@ pub fn for_rounds(rooms: [Room], plumbing: Plumbing, work: [Round]) -> List<Noti
   // A notice names each of its rounds once, in order.
   claim every notice in result { is_rising(notice.rounds) }
 
-  dry_rounds = index_by_room(work.map(round => plumbing.runs[round.valve]))
+  dry_rounds = index_by_room(work.map(round => plumbing.valves[round.valve].rooms))
   var notices = List<Notice>()
   for id, room in rooms {
     // The rooms so far have just the notices that they're owed, each with the right rounds.

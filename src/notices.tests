@@ -1,4 +1,5 @@
 import ./plumbing { Valve }
+import ./room_set { RoomSet }
 
 // Rooms 0 to 4 are occupied, apart from room 1.
 fn hotel() -> (List<Room>, Plumbing) {
@@ -6,7 +7,7 @@ fn hotel() -> (List<Room>, Plumbing) {
   tags: List<List<Int>> = [[3, 2, 1, 0], [2], [1]]
   plumbing = Plumbing.new(tags.map(tag => Valve {
     name: "v",
-    rooms: Set.of(tag),
+    rooms: RoomSet.of(tag),
     is_stuck: false,
     flags: [],
   }))

@@ -1,47 +1,35 @@
 // Works out which valves can be trusted, which feed which, and which to close for a repair.
 import ./corridor { Corridor, RoomId }
 import ./ranges { Flag }
-import ./room_set { RoomSet, meet_at_a_start }
+import ./room_set { RoomSet, large_part_is_whole, meet_at_a_start }
 import ./sheet
 
 // A valve's position in its file.
 pub type ValveId = Int
 
-pub data Valve { name: Text, rooms: Set<RoomId>, is_stuck: Bool, flags: List<Flag> }
+pub data Valve { name: Text, rooms: RoomSet, is_stuck: Bool, flags: List<Flag> }
 
 pub type Plumbing {
   pub readonly valves: List<Valve>,
-  pub readonly runs: List<RoomSet>,  // Each valve's rooms, in the form that's quick to compare.
   // For each valve, those that it overlaps without nesting.
   pub readonly overlaps: List<List<ValveId>>,
   // The valves whose tags cover each room, so that nothing has to compare every pair of valves.
   by_room: Map<RoomId, List<ValveId>>,
 }
   claim @overlaps.size == @valves.size
-  claim are_runs_of(@runs, @valves)
-  claim is_index_of(@by_room, @runs)
+  claim is_index_of(@by_room, @valves.map(valve => valve.rooms))
   // Exactly the pairs that overlap without nesting are recorded, and none twice.
   claim every id, valve in @valves { lists_overlaps(@overlaps[id], valve, @valves) }
   claim every ids in @overlaps { is_rising(ids) }
 
-pub spec fn covers(outer: Set<RoomId>, inner: Set<RoomId>) -> Bool {
-  every room in inner { outer.has(room) }
-}
-
 pub spec fn overlap_without_nesting(a: Valve, b: Valve) -> Bool {
-  (any room in a.rooms { b.rooms.has(room) })
-    and not covers(a.rooms, b.rooms)
-    and not covers(b.rooms, a.rooms)
+  a.rooms.meets(b.rooms) and not a.rooms.covers(b.rooms) and not b.rooms.covers(a.rooms)
 }
 
 spec fn lists_overlaps(listed: [ValveId], valve: Valve, valves: [Valve]) -> Bool {
   every id: ValveId {
     listed.has(id) == (0 <= id < valves.size and overlap_without_nesting(valve, valves[id]))
   }
-}
-
-spec fn are_runs_of(runs: [RoomSet], valves: [Valve]) -> Bool {
-  runs.size == valves.size and every id, valve in valves { runs[id].holds_just(valve.rooms) }
 }
 
 pub spec fn is_indexed(by_room: Map<RoomId, List<ValveId>>, room: RoomId, id: ValveId) -> Bool {
@@ -82,11 +70,11 @@ pub fn Plumbing.read(csv: Str, corridor: Corridor) -> Plumbing {
 pub fn Plumbing.new(take valves: List<Valve>) -> Plumbing {
   claim result.valves == old valves
 
-  runs = valves.map(valve => RoomSet.of(valve.rooms))
+  runs = valves.map(valve => valve.rooms)
   by_room = index_by_room(runs)
   by_start = index_by_room(runs.map(each => each.starts()))
-  overlaps = List.filled_by(valves.size, id => find_overlaps(id, valves, runs, by_room, by_start))
-  Plumbing { valves, runs, overlaps, by_room }
+  overlaps = runs.map(own => without_nested(own, find_touching(own, runs, by_room, by_start), runs))
+  Plumbing { valves, overlaps, by_room }
 }
 
 // Returns, for each room, the positions in `runs` of those that have it.
@@ -160,27 +148,6 @@ fn without_nested(own: RoomSet, touching: Set<ValveId>, runs: [RoomSet]) -> List
   touching.keys().filter(id => not are_nested(own, runs[id])).sorted()
 }
 
-fn find_overlaps(
-  id: ValveId,
-  valves: [Valve],
-  runs: [RoomSet],
-  by_room: Map<RoomId, List<ValveId>>,
-  by_start: Map<RoomId, List<ValveId>>,
-) -> List<ValveId> {
-  proved require 0 <= id < valves.size and are_runs_of(runs, valves)
-  proved require is_index_of(by_room, runs)
-  proved require is_index_of(by_start, runs.map(each => each.starts()))
-  claim lists_overlaps(result, valves[id], valves)
-  claim is_rising(result)
-
-  prove every other, valve in valves {
-    overlap_without_nesting(valves[id], valve)
-      == (runs[id].meets(runs[other]) and not are_nested(runs[id], runs[other]))
-  }
-
-  without_nested(runs[id], find_touching(runs[id], runs, by_room, by_start), runs)
-}
-
 fn listed_at_any(by_room: Map<RoomId, List<ValveId>>, runs: RoomSet) -> Set<ValveId> {
   claim every id: ValveId {
     result.has(id) == any room: RoomId { runs.has(room) and is_indexed(by_room, room, id) }
@@ -218,12 +185,12 @@ pub fn Plumbing.is_trusted(self, id: ValveId) -> Bool {
   @overlaps[id].is_empty() and ranges.is_plain(@valves[id].flags)
 }
 
-pub spec fn isolates(valve: Valve, rooms: Set<RoomId>, valves: [Valve]) -> Bool {
-  not valve.is_stuck and trusted(valve, valves) and covers(valve.rooms, rooms)
+pub spec fn isolates(valve: Valve, rooms: RoomSet, valves: [Valve]) -> Bool {
+  not valve.is_stuck and trusted(valve, valves) and valve.rooms.covers(rooms)
 }
 
 // Returns the valve to close for a repair in these rooms.
-pub fn Plumbing.valve_for(self, rooms: Set<RoomId>) -> ValveId? {
+pub fn Plumbing.valve_for(self, rooms: RoomSet) -> ValveId? {
   require not rooms.is_empty()
   claim (result is none) == every valve in @valves { not isolates(valve, rooms, @valves) }
   claim if result is some(id) {
@@ -249,24 +216,19 @@ pub fn Plumbing.valve_for(self, rooms: Set<RoomId>) -> ValveId? {
 }
 
 // Nobody loses water whom another valve would have spared.
-pub proof fn spares_all_it_can(plumbing: Plumbing, rooms: Set<RoomId>, other: ValveId) {
+pub proof fn spares_all_it_can(plumbing: Plumbing, rooms: RoomSet, other: ValveId) {
   require not rooms.is_empty(), 0 <= other < plumbing.valves.size
   require isolates(plumbing.valves[other], rooms, plumbing.valves)
   claim plumbing.valve_for(rooms) is some(id)
-    and covers(plumbing.valves[other].rooms, plumbing.valves[id].rooms)
+    and plumbing.valves[other].rooms.covers(plumbing.valves[id].rooms)
 
-  if plumbing.valve_for(rooms) is some(id) {
-    smaller_is_inside(plumbing.valves[id], plumbing.valves[other], rooms.key_at(0))
+  if plumbing.valve_for(rooms) is some(id) and rooms.first() is some(shared) {
+    smaller_is_inside(plumbing.valves[id], plumbing.valves[other], shared)
   }
 }
 
 // Two repairs never get different valves for the same shutoff.
-pub proof fn same_shutoff_same_valve(
-  plumbing: Plumbing,
-  a: Set<RoomId>,
-  b: Set<RoomId>,
-  shared: RoomId,
-) {
+pub proof fn same_shutoff_same_valve(plumbing: Plumbing, a: RoomSet, b: RoomSet, shared: RoomId) {
   require not a.is_empty(), not b.is_empty()
   claim if plumbing.valve_for(a) is some(one) and plumbing.valve_for(b) is some(other) {
     (mine, theirs) = (plumbing.valves[one].rooms, plumbing.valves[other].rooms)
@@ -287,17 +249,13 @@ pub proof fn same_shutoff_same_valve(
 proof fn smaller_is_inside(small: Valve, large: Valve, shared: RoomId) {
   require small.rooms.has(shared), large.rooms.has(shared), small.rooms.size <= large.rooms.size
   require not overlap_without_nesting(small, large)
-  claim covers(large.rooms, small.rooms)
+  claim large.rooms.covers(small.rooms)
 
-  if covers(small.rooms, large.rooms) {
-    pigeonhole(large.rooms.keys(), room => room, small.rooms.keys())
-  }
+  if small.rooms.covers(large.rooms) { large_part_is_whole(small.rooms, large.rooms) }
 }
 
 spec fn is_upstream(outer: Valve, inner: Valve, valves: [Valve]) -> Bool {
-  trusted(outer, valves)
-    and covers(outer.rooms, inner.rooms)
-    and outer.rooms.size > inner.rooms.size
+  trusted(outer, valves) and outer.rooms.covers(inner.rooms) and outer.rooms.size > inner.rooms.size
 }
 
 // Returns the next valve upstream of a trusted one. Of two valves with the same rooms, neither is
@@ -319,21 +277,17 @@ pub fn Plumbing.feeder(self, id: ValveId) -> ValveId? {
   @smallest(@trusted_around(rooms).filter(other => @valves[other].rooms.size > rooms.size))
 }
 
-fn Plumbing.trusted_around(self, rooms: Set<RoomId>) -> List<ValveId> {
+fn Plumbing.trusted_around(self, rooms: RoomSet) -> List<ValveId> {
   require not rooms.is_empty()
   claim every id: ValveId {
     result.has(id)
       == (0 <= id < @valves.size
         and trusted(@valves[id], @valves)
-        and covers(@valves[id].rooms, rooms))
+        and @valves[id].rooms.covers(rooms))
   }
 
-  nearby = listed_at(@by_room, rooms.key_at(0))
-  needed = RoomSet.of(rooms)
-
-  // The runs give the rooms' own answer. The proof is slow without this step.
-  prove every id, valve in @valves { @runs[id].covers(needed) == covers(valve.rooms, rooms) }
-  nearby.filter(id => @is_trusted(id) and @runs[id].has_all(needed))
+  first = rooms.first() else panic("there are some rooms")
+  listed_at(@by_room, first).filter(id => @is_trusted(id) and @valves[id].rooms.has_all(rooms))
 }
 
 // A tie is always settled the same way, so that repairs that need the same shutoff share a valve.
@@ -346,10 +300,10 @@ spec fn is_uncovered(room: RoomId, corridor: Corridor, valves: [Valve]) -> Bool 
 }
 
 // Returns the rooms that no tag covers. A stuck or untrusted valve's tag counts too.
-pub fn Plumbing.uncovered(self, corridor: Corridor) -> Set<RoomId> {
+pub fn Plumbing.uncovered(self, corridor: Corridor) -> RoomSet {
   claim every room: RoomId { result.has(room) == is_uncovered(room, corridor, @valves) }
 
-  var rooms = Set<RoomId>()
+  var rooms = List<RoomId>()
   for room in 0..corridor.rooms.size {
     invariant every other: RoomId {
       rooms.has(other) == (other < room and is_uncovered(other, corridor, @valves))
@@ -357,10 +311,10 @@ pub fn Plumbing.uncovered(self, corridor: Corridor) -> Set<RoomId> {
 
     ids = listed_at(@by_room, room)
     prove if not ids.is_empty() { ids.has(ids[0]) }
-    if ids.is_empty() { rooms.add(room) }
+    if ids.is_empty() { rooms.push(room) }
   }
 
-  rooms
+  RoomSet.of(rooms)
 }
 
 pub fn Plumbing.has_problems(self, corridor: Corridor) -> Bool {

@@ -50,7 +50,7 @@ fn Plumbing.name(self, id: ValveId?) -> Text {
 }
 
 fn Plumbing.choice(self, rooms: [Int]) -> Text {
-  @name(@valve_for(Set.of(rooms.map(room => room - 1))))
+  @name(@valve_for(RoomSet.of(rooms.map(room => room - 1))))
 }
 
 test "a repair gets the smallest valve that covers all of it" {

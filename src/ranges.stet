@@ -1,6 +1,7 @@
 // Expands handwritten ranges, such as "201-218, 3A-3F", against the real rooms.
 import unicode
 import ./corridor { Corridor, RoomId, separators }
+import ./room_set { RoomSet }
 import ./spelling
 import ./version_order { Order, VersionOrder, answers_follow, place }
 
@@ -34,7 +35,7 @@ pub data Flag { range: Text, flaw: Flaw }
 pub fn is_plain(flags: [Flag]) -> Bool { not flags.any(flag => leaves_doubt(flag.flaw)) }
 
 pub type Expansion {
-  pub readonly rooms: Set<RoomId>,
+  pub readonly rooms: RoomSet,
   pub readonly flags: List<Flag>,
   meanings: ProofOnly<List<Meaning>>,  // How each range was read.
 }
@@ -71,17 +72,17 @@ pub fn expand(corridor: Corridor, written: Str) -> Expansion {
   }
 
   ranges = ranges_in(written)
-  var rooms = Set<RoomId>(), flags = List<Flag>()
+  var parts = List<RoomSet>(), flags = List<Flag>()
   spec var meanings = List<Meaning>()
   if ranges.is_empty() { flags.push(Flag { range: written, flaw: :no_rooms }) }
   for range in ranges {
     meaning = expand_range(corridor, range)
     spec meanings += [meaning]
-    rooms.extend(meaning.rooms)
+    parts.push(RoomSet.of(meaning.rooms))
     flags.append(meaning.flaws.map(flaw => Flag { range, flaw }))
   }
 
-  Expansion { rooms, flags, meanings: proof_only(meanings) }
+  Expansion { rooms: RoomSet.union_of(parts), flags, meanings: proof_only(meanings) }
 }
 
 // A single room is a range whose ends are the same.
@@ -307,7 +308,7 @@ fn in_just_one(a: [RoomId], b: [RoomId]) -> List<RoomId> {
 
 // The rest defines the words that the claims above use.
 
-spec fn has_rooms_of(rooms: Set<RoomId>, meanings: [Meaning]) -> Bool {
+spec fn has_rooms_of(rooms: RoomSet, meanings: [Meaning]) -> Bool {
   every id: RoomId {
     rooms.has(id) == any meaning in meanings { meaning.rooms.has(id) }
   }

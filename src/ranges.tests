@@ -8,7 +8,7 @@ fn expanded(names: Str, written: Str) -> Outcome {
   corridor = corridor_of(names.words().map(name => copy name))
   expansion = expand(corridor, written)
   Outcome {
-    rooms: expansion.rooms.keys().sorted().map(id => corridor.rooms[id].name).join(" "),
+    rooms: expansion.rooms.rooms().map(id => corridor.rooms[id].name).join(" "),
     flaws: expansion.flags.map(flag => flag.flaw),
   }
 }
@@ -231,7 +231,7 @@ test "any scribble covers a room or makes no sense" (fragments: List<Fragment>) 
 fn verdict(corridor: Corridor, written: Str) -> Verdict {
   found = expand(corridor, written)
   Verdict {
-    rooms: found.rooms.keys().sorted().map(id => corridor.rooms[id].name),
+    rooms: found.rooms.rooms().map(id => corridor.rooms[id].name),
     missing_ends: found.flags.filter_map(flag => if flag.flaw is :missing_end(end) {
       some(end)
     } else {

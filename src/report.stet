@@ -13,7 +13,7 @@ import ./timetable { Booking, Miss, Timetable }
 pub fn map(corridor: Corridor, plumbing: Plumbing) -> Text {
   ids = List
     .filled_by(plumbing.valves.size, id => id)
-    .sorted_by(id => plumbing.valves[id].rooms.keys().min() else corridor.rooms.size)
+    .sorted_by(id => plumbing.valves[id].rooms.first() else corridor.rooms.size)
   trusted = ids.filter(id => plumbing.is_trusted(id))
   untrusted = ids.filter(id => not plumbing.is_trusted(id))
   sections([
@@ -121,7 +121,7 @@ fn missed_repairs(
   reason = "no free {miss.minutes} {if miss.minutes == 1 { "minute" } else { "minutes" }} to close {valve.name}"
   var details = List<Text>()
   if not miss.water_needed_in.is_empty() {
-    details.push("Water is needed in {room_list(corridor, Set.of(miss.water_needed_in))}")
+    details.push("Water is needed in {room_list(corridor, RoomSet.of(miss.water_needed_in))}")
   }
 
   miss.round.repairs.map(id => (id, reason_lines(repairs[id], reason, details)))
@@ -185,20 +185,16 @@ fn valve_line(corridor: Corridor, plumbing: Plumbing, id: ValveId) -> Text {
   "{valve.name}{state}: {counted_rooms(corridor, valve.rooms)}"
 }
 
-fn counted_rooms(corridor: Corridor, rooms: Set<RoomId>) -> Text {
+fn counted_rooms(corridor: Corridor, rooms: RoomSet) -> Text {
   if rooms.is_empty() { return "no rooms" }
   "{room_list(corridor, rooms)} ({rooms.size.with_noun("room")})"
 }
 
-fn room_list(corridor: Corridor, rooms: Set<RoomId>) -> Text {
-  run_list(corridor, RoomSet.of(rooms))
-}
-
 // Shortens each run of neighbors, but only while they're named and padded alike, so that a 3A
 // between 3 and 4 is seen, and so is a 03 between 01 and 2.
-fn run_list(corridor: Corridor, runs: RoomSet) -> Text {
+fn room_list(corridor: Corridor, rooms: RoomSet) -> Text {
   var parts = List<Text>()
-  for run in runs.runs {
+  for run in rooms.runs {
     var start = run.start
     while start < run.end {
       end = min(corridor.break_after(start) else run.end, run.end)
@@ -221,7 +217,7 @@ fn tag_problems(corridor: Corridor, plumbing: Plumbing) -> List<Text> {
     for flag in valve.flags { lines.push("{valve.name}: {flag_text(flag)}") }
     for later in plumbing.overlaps[id].filter(other => other > id) {
       other = plumbing.valves[later]
-      both = run_list(corridor, plumbing.runs[id].intersection(plumbing.runs[later]))
+      both = room_list(corridor, valve.rooms.intersection(other.rooms))
       lines.push("{valve.name} and {other.name} overlap without nesting: both claim {both}")
     }
   }

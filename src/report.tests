@@ -27,7 +27,7 @@ test "however the rooms are padded, a list reads as exactly its rooms" {
     // The last turn leaves out no room.
     for left_out in 0..=names.size {
       rooms = List.filled_by(names.size, room => room).filter(room => room != left_out)
-      list = room_list(corridor, Set.of(rooms))
+      list = room_list(corridor, RoomSet.of(rooms))
       expect read_list(list, names, wing) == rooms.map(room => names[room])
     }
   }

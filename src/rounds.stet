@@ -2,12 +2,13 @@
 import ./corridor { Corridor, RoomId }
 import ./plumbing { Plumbing, ValveId, is_rising, isolates, same_shutoff_same_valve }
 import ./ranges { Flag }
+import ./room_set { RoomSet }
 import ./sheet
 
 // A repair's position in its file.
 pub type RepairId = Int
 
-pub data Repair { name: Text, rooms: Set<RoomId>, flags: List<Flag> }
+pub data Repair { name: Text, rooms: RoomSet, flags: List<Flag> }
 
 pub data Round { valve: ValveId, repairs: List<RepairId> }
 
@@ -40,16 +41,20 @@ fn Repair.valve(self, plumbing: Plumbing) -> ValveId? {
 fn corridor_position(plumbing: Plumbing, valve: ValveId) -> (Int, Int) {
   require 0 <= valve < plumbing.valves.size
   claim plumbing.valves[valve].rooms.has(result.0) and result.1 == plumbing.valves[valve].rooms.size
-  claim every room in plumbing.valves[valve].rooms { result.0 <= room }
+  claim every room: RoomId {
+    if plumbing.valves[valve].rooms.has(room) { result.0 <= room }
+  }
 
   rooms = plumbing.valves[valve].rooms
-  (rooms.keys().min() else panic("a chosen valve covers its repair's rooms"), rooms.size)
+  (rooms.first() else panic("a chosen valve covers its repair's rooms"), rooms.size)
 }
 
 // `a` reaches further up the corridor than `b`, or starts at the same room and is smaller.
-spec fn goes_before(a: Set<RoomId>, b: Set<RoomId>) -> Bool {
-  any first in a {
-    every room in b { first < room or (first == room and a.size < b.size) }
+spec fn goes_before(a: RoomSet, b: RoomSet) -> Bool {
+  any first: RoomId {
+    a.has(first) and every room: RoomId {
+      if b.has(room) { first < room or (first == room and a.size < b.size) }
+    }
   }
 }
 

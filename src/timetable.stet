@@ -3,6 +3,7 @@ import ./corridor { Room, RoomId }
 import ./diary
 import ./plumbing { Plumbing }
 import ./promises { Shutoff, is_promised }
+import ./room_set { RoomSet }
 import ./rounds { Round }
 import ./sheet
 import ./spans { Span, is_inside }
@@ -118,8 +119,8 @@ pub fn for_rounds(rooms: [Room], plumbing: Plumbing, work: [Round], timing: Timi
 }
 
 // Returns the dry rooms that are occupied and have a promise.
-fn Timing.promised_rooms(self, rooms: [Room], dry: Set<RoomId>) -> List<RoomId> {
-  dry.keys().filter(id => rooms[id].is_occupied and not @promised[id].is_empty())
+fn Timing.promised_rooms(self, rooms: [Room], dry: RoomSet) -> List<RoomId> {
+  dry.rooms().filter(id => rooms[id].is_occupied and not @promised[id].is_empty())
 }
 
 fn Timing.shutoff(self, round: Round, guests: [RoomId]) -> Shutoff {

@@ -17,7 +17,7 @@ test "a refill takes a whole number of minutes, from 0 to 1440, and 0 if none is
 // The plumber works from minute 0 to 100. Room 1 is vacant, and room 3 has no promise.
 fn one_round(dry: [RoomId], minutes: [RepairMinutes], refill: RefillMinutes = 0) -> Timetable {
   rooms = List.filled_by(4, id => Room { name: "{id}", is_occupied: id != 1 })
-  plumbing = Plumbing([Valve { name: "v", rooms: Set.of(dry), is_stuck: false, flags: [] }])
+  plumbing = Plumbing([Valve { name: "v", rooms: RoomSet.of(dry), is_stuck: false, flags: [] }])
   timing = Timing {
     promised: [
       [Span { start: 0, end: 20 }],
