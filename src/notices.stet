@@ -1,6 +1,7 @@
 // Decides which guests are told that their water will be off.
 import ./corridor { Room, RoomId }
-import ./plumbing { Plumbing, index_by_room, is_rising, listed_at }
+import ./plumbing { Plumbing }
+import ./room_index { RoomIndex, is_rising }
 import ./rounds { Round }
 import ./spans { Span, are_apart, is_inside }
 import ./timetable { Booking }
@@ -33,7 +34,7 @@ pub fn for_rounds(rooms: [Room], plumbing: Plumbing, work: [Round]) -> List<Noti
   // A notice names each of its rounds once, in order.
   claim every notice in result { is_rising(notice.rounds) }
 
-  dry_rounds = index_by_room(work.map(round => plumbing.valves[round.valve].rooms))
+  dry_rounds = RoomIndex.of(work.map(round => plumbing.valves[round.valve].rooms))
   var notices = List<Notice>()
   for id, room in rooms {
     // The rooms so far have just the notices that they're owed, each with the right rounds.
@@ -44,7 +45,7 @@ pub fn for_rounds(rooms: [Room], plumbing: Plumbing, work: [Round]) -> List<Noti
 
     invariant every notice in notices { lists_dry_rounds(notice, work, plumbing) }
 
-    notice = Notice { room: id, rounds: listed_at(dry_rounds, id) }
+    notice = Notice { room: id, rounds: dry_rounds.having(id) }
     prove lists_dry_rounds(notice, work, plumbing)
     prove if not notice.rounds.is_empty() { notice.rounds.has(notice.rounds[0]) }
     if room.is_occupied and not notice.rounds.is_empty() { notices.push(notice) }

@@ -1,7 +1,9 @@
 // Works out which valves can be trusted, which feed which, and which to close for a repair.
 import ./corridor { Corridor, RoomId }
+import ./overlaps { find_overlaps, lists_overlaps, overlap_without_nesting, smaller_is_inside }
 import ./ranges { Flag }
-import ./room_set { RoomSet, large_part_is_whole, meet_at_a_start }
+import ./room_index { RoomIndex }
+import ./room_set { RoomSet }
 import ./sheet
 
 // A valve's position in its file.
@@ -13,40 +15,12 @@ pub type Plumbing {
   pub readonly valves: List<Valve>,
   // For each valve, those that it overlaps without nesting.
   pub readonly overlaps: List<List<ValveId>>,
-  // The valves whose tags cover each room, so that nothing has to compare every pair of valves.
-  by_room: Map<RoomId, List<ValveId>>,
+  index: RoomIndex,  // Of the valves' rooms.
 }
+  claim @index.sets == @valves.map(valve => valve.rooms)
   claim @overlaps.size == @valves.size
-  claim is_index_of(@by_room, @valves.map(valve => valve.rooms))
   // Exactly the pairs that overlap without nesting are recorded, and none twice.
-  claim every id, valve in @valves { lists_overlaps(@overlaps[id], valve, @valves) }
-  claim every ids in @overlaps { is_rising(ids) }
-
-pub spec fn overlap_without_nesting(a: Valve, b: Valve) -> Bool {
-  a.rooms.meets(b.rooms) and not a.rooms.covers(b.rooms) and not b.rooms.covers(a.rooms)
-}
-
-spec fn lists_overlaps(listed: [ValveId], valve: Valve, valves: [Valve]) -> Bool {
-  every id: ValveId {
-    listed.has(id) == (0 <= id < valves.size and overlap_without_nesting(valve, valves[id]))
-  }
-}
-
-pub spec fn is_indexed(by_room: Map<RoomId, List<ValveId>>, room: RoomId, id: ValveId) -> Bool {
-  by_room.get(room) is some(ids) and ids.has(id)
-}
-
-pub spec fn are_all_rising(by_room: Map<RoomId, List<ValveId>>) -> Bool {
-  every _, ids in by_room { is_rising(ids) }
-}
-
-pub spec fn is_index_of(by_room: Map<RoomId, List<ValveId>>, runs: [RoomSet]) -> Bool {
-  are_all_rising(by_room) and every room: RoomId {
-    every id: ValveId {
-      is_indexed(by_room, room, id) == (0 <= id < runs.size and runs[id].has(room))
-    }
-  }
-}
+  claim every id, valve in @valves { lists_overlaps(@overlaps[id], valve.rooms, @index.sets) }
 
 pub const valve_columns: [Str; 3] = ["valve", "rooms", "stuck"]
 
@@ -70,111 +44,13 @@ pub fn Plumbing.read(csv: Str, corridor: Corridor) -> Plumbing {
 pub fn Plumbing.new(take valves: List<Valve>) -> Plumbing {
   claim result.valves == old valves
 
-  runs = valves.map(valve => valve.rooms)
-  by_room = index_by_room(runs)
-  by_start = index_by_room(runs.map(each => each.starts()))
-  overlaps = runs.map(own => without_nested(own, find_touching(own, runs, by_room, by_start), runs))
-  Plumbing { valves, overlaps, by_room }
-}
-
-// Returns, for each room, the positions in `runs` of those that have it.
-pub fn index_by_room(runs: [RoomSet]) -> Map<RoomId, List<ValveId>> {
-  claim is_index_of(result, runs)
-
-  var by_room = Map<RoomId, List<ValveId>>()
-  for id, each in runs {
-    invariant is_index_of(by_room, runs[..id])
-
-    spec before = by_room
-    rooms = each.rooms()
-    for at, room in rooms {
-      invariant are_all_rising(by_room)
-      invariant every place: RoomId {
-        every other: ValveId {
-          is_indexed(by_room, place, other)
-            == (is_indexed(before, place, other) or (other == id and rooms[..at].has(place)))
-        }
-      }
-
-      by_room.get_or_insert(room, []).push(id)
-    }
-  }
-
-  by_room
-}
-
-// In order, with no repeats.
-pub spec fn is_rising(ids: [Int]) -> Bool {
-  every later in 0..ids.size {
-    every earlier in 0..later { ids[earlier] < ids[later] }
-  }
-}
-
-pub fn listed_at(by_room: Map<RoomId, List<ValveId>>, room: RoomId) -> List<ValveId> {
-  proved require are_all_rising(by_room)
-  claim every id: ValveId { result.has(id) == is_indexed(by_room, room, id) }
-  claim is_rising(result)
-
-  by_room.get(room) else []
-}
-
-// Returns the valves that share a room with `own`. If two do, one of them covers the start of a run
-// of the other. Looking only there meets each valve about once, and not once for each shared room.
-fn find_touching(
-  own: RoomSet,
-  runs: [RoomSet],
-  by_room: Map<RoomId, List<ValveId>>,
-  by_start: Map<RoomId, List<ValveId>>,
-) -> Set<ValveId> {
-  proved require is_index_of(by_room, runs)
-  proved require is_index_of(by_start, runs.map(each => each.starts()))
-  claim every id: ValveId {
-    result.has(id) == (0 <= id < runs.size and own.meets(runs[id]))
-  } by {
-    if 0 <= id < runs.size { meet_at_a_start(own, runs[id]) }
-  }
-
-  listed_at_any(by_room, own.starts()).union(listed_at_any(by_start, own))
-}
-
-fn without_nested(own: RoomSet, touching: Set<ValveId>, runs: [RoomSet]) -> List<ValveId> {
-  proved require every id in touching { 0 <= id < runs.size }
-  claim every id: ValveId {
-    result.has(id) == (touching.has(id) and not are_nested(own, runs[id]))
-  }
-
-  claim is_rising(result)
-
-  touching.keys().filter(id => not are_nested(own, runs[id])).sorted()
-}
-
-fn listed_at_any(by_room: Map<RoomId, List<ValveId>>, runs: RoomSet) -> Set<ValveId> {
-  claim every id: ValveId {
-    result.has(id) == any room: RoomId { runs.has(room) and is_indexed(by_room, room, id) }
-  }
-
-  rooms = runs.rooms()
-  var found = Set<ValveId>()
-  for at, room in rooms {
-    invariant every id: ValveId {
-      found.has(id) == any done in rooms[..at] { is_indexed(by_room, done, id) }
-    }
-
-    if by_room.get(room) is some(ids) { found.extend(ids) }
-  }
-
-  found
-}
-
-fn are_nested(a: RoomSet, b: RoomSet) -> Bool {
-  claim result == (a.covers(b) or b.covers(a))
-
-  a.has_all(b) or b.has_all(a)
+  index = RoomIndex.of(valves.map(valve => valve.rooms))
+  Plumbing { valves, overlaps: find_overlaps(index), index }
 }
 
 pub spec fn trusted(valve: Valve, valves: [Valve]) -> Bool {
   (every flag in valve.flags { not ranges.leaves_doubt(flag.flaw) })
-    and every other in valves { not overlap_without_nesting(valve, other) }
+    and every other in valves { not overlap_without_nesting(valve.rooms, other.rooms) }
 }
 
 // Whether we know what the valve shuts off. A stuck valve can be trusted, and still feeds others.
@@ -223,7 +99,7 @@ pub proof fn spares_all_it_can(plumbing: Plumbing, rooms: RoomSet, other: ValveI
     and plumbing.valves[other].rooms.covers(plumbing.valves[id].rooms)
 
   if plumbing.valve_for(rooms) is some(id) and rooms.first() is some(shared) {
-    smaller_is_inside(plumbing.valves[id], plumbing.valves[other], shared)
+    smaller_is_inside(plumbing.valves[id].rooms, plumbing.valves[other].rooms, shared)
   }
 }
 
@@ -236,22 +112,12 @@ pub proof fn same_shutoff_same_valve(plumbing: Plumbing, a: RoomSet, b: RoomSet,
   }
 
   if plumbing.valve_for(a) is some(one) and plumbing.valve_for(b) is some(other) {
-    (mine, theirs) = (plumbing.valves[one], plumbing.valves[other])
-    if mine.rooms.has(shared)
-        and theirs.rooms.has(shared)
-        and mine.rooms.size == theirs.rooms.size {
+    (mine, theirs) = (plumbing.valves[one].rooms, plumbing.valves[other].rooms)
+    if mine.has(shared) and theirs.has(shared) and mine.size == theirs.size {
       smaller_is_inside(mine, theirs, shared)
       smaller_is_inside(theirs, mine, shared)
     }
   }
-}
-
-proof fn smaller_is_inside(small: Valve, large: Valve, shared: RoomId) {
-  require small.rooms.has(shared), large.rooms.has(shared), small.rooms.size <= large.rooms.size
-  require not overlap_without_nesting(small, large)
-  claim large.rooms.covers(small.rooms)
-
-  if small.rooms.covers(large.rooms) { large_part_is_whole(small.rooms, large.rooms) }
 }
 
 spec fn is_upstream(outer: Valve, inner: Valve, valves: [Valve]) -> Bool {
@@ -287,7 +153,7 @@ fn Plumbing.trusted_around(self, rooms: RoomSet) -> List<ValveId> {
   }
 
   first = rooms.first() else panic("there are some rooms")
-  listed_at(@by_room, first).filter(id => @is_trusted(id) and @valves[id].rooms.has_all(rooms))
+  @index.having(first).filter(id => @is_trusted(id) and @valves[id].rooms.has_all(rooms))
 }
 
 // A tie is always settled the same way, so that repairs that need the same shutoff share a valve.
@@ -309,7 +175,7 @@ pub fn Plumbing.uncovered(self, corridor: Corridor) -> RoomSet {
       rooms.has(other) == (other < room and is_uncovered(other, corridor, @valves))
     }
 
-    ids = listed_at(@by_room, room)
+    ids = @index.having(room)
     prove if not ids.is_empty() { ids.has(ids[0]) }
     if ids.is_empty() { rooms.push(room) }
   }
@@ -320,7 +186,8 @@ pub fn Plumbing.uncovered(self, corridor: Corridor) -> RoomSet {
 pub fn Plumbing.has_problems(self, corridor: Corridor) -> Bool {
   claim result
     == ((any room: RoomId { is_uncovered(room, corridor, @valves) }) or any valve in @valves {
-      not valve.flags.is_empty() or any other in @valves { overlap_without_nesting(valve, other) }
+      not valve.flags.is_empty()
+        or any other in @valves { overlap_without_nesting(valve.rooms, other.rooms) }
     })
 
   @valves.any(valve => not valve.flags.is_empty())

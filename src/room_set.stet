@@ -63,7 +63,10 @@ pub fn RoomSet.rooms(self) -> List<RoomId> {
 
   var found = List<RoomId>()
   for at, run in @runs {
+    invariant found.size == @runs[..at].sum(each => each.end - each.start)
+
     for next in run.start..run.end {
+      invariant found.size == @runs[..at].sum(each => each.end - each.start) + next - run.start
       invariant every room: RoomId {
         found.has(room) == (is_inside(room, @runs[..at]) or run.start <= room < next)
       }
@@ -81,7 +84,10 @@ pub fn RoomSet.starts(self) -> RoomSet {
     result.has(room) == any run in @runs { run.start == room }
   }
 
-  RoomSet.of(@runs.map(run => run.start))
+  RoomSet {
+    runs: @runs.map(run => Span { start: run.start, end: run.start + 1 }),
+    size: @runs.size,
+  }
 }
 
 pub fn RoomSet.has_all(self, other: RoomSet) -> Bool {
@@ -139,5 +145,10 @@ spec fn rooms_in(runs: [Span]) -> [RoomId] {
   claim if are_apart(runs) { result.all_distinct(room => room) }
 
   last = runs.last() else return []
-  rooms_in(runs[..runs.size - 1]) + range_list(last.start, last.end)
+  newest = range_list(last.start, last.end)
+  prove every room in last.start..last.end { newest.has(room) } by {
+    prove newest[room - last.start] == room
+  }
+
+  rooms_in(runs[..runs.size - 1]) + newest
 }

@@ -1,7 +1,8 @@
 // Groups the repairs into rounds of work, with one valve closed for each.
 import ./corridor { Corridor, RoomId }
-import ./plumbing { Plumbing, ValveId, is_rising, isolates, same_shutoff_same_valve }
+import ./plumbing { Plumbing, ValveId, isolates, same_shutoff_same_valve }
 import ./ranges { Flag }
+import ./room_index { is_rising }
 import ./room_set { RoomSet }
 import ./sheet
 
