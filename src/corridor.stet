@@ -1,6 +1,4 @@
 // The hotel's real rooms, in corridor order, which is strverscmp's order of their names.
-import unicode
-import ./sheet
 import ./spelling { Padding }
 import ./version_order { Order, VersionOrder, answers_follow, place }
 
@@ -93,35 +91,6 @@ fn find_breaks(rooms: [Room]) -> List<RoomId> {
   List
     .filled_by(rooms.size, id => id)
     .filter(id => id > 0 and not spelling.are_padded_alike(rooms[id - 1].name, rooms[id].name))
-}
-
-pub const room_columns: [Str; 2] = ["room", "occupied"]
-
-pub fn Corridor.read(csv: Str) -> Corridor {
-  claim if succeeds {
-    every order: Order {
-      if answers_follow(order) { result.is_sorted_by(order) }
-    }
-  }
-
-  var listed = List<Room>(), names = Set<Text>()
-  for row in sheet.rows(csv, room_columns) {
-    invariant every room in listed { names.has(room.name) }
-
-    name = row.text("room")
-    if name.find_in(separators) is not none {
-      fail row.refusal("a room's name can't have a comma or a semicolon")
-    }
-
-    if name.chars.any(char => unicode.is_default_ignorable(char)) {
-      fail row.refusal("the room's name has an invisible character, so type it again")
-    }
-
-    if not names.add(name) { fail row.refusal("room {name} is listed twice") }
-    listed.push(Room { name, is_occupied: row.yes_or_no("occupied") })
-  }
-
-  Corridor.new(listed)
 }
 
 pub fn Corridor.find(self, name: Str) -> RoomId? {

@@ -1,5 +1,7 @@
 // Helpers that the tests of several modules share.
 import ./corridor { Corridor, Room }
+import ./spans { Span }
+import ./times { Hours }
 
 // Every room is occupied.
 pub fn corridor_of(names: [Text]) -> Corridor {
@@ -7,6 +9,9 @@ pub fn corridor_of(names: [Text]) -> Corridor {
 }
 
 pub fn rooms_1_to_9() -> Corridor { corridor_of(List.filled_by(9, at => "{at + 1}")) }
+
+// From one whole hour to another, which may be past 24.
+pub fn hours(start: Int, end: Int) -> Hours { Span { start: start * 60, end: end * 60 } }
 
 // Each subset keeps the items' order.
 pub fn subsets<T: Copy>(items: [T]) -> List<List<T>> {

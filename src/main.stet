@@ -6,13 +6,12 @@
 import cli
 import io
 import system
-import ./corridor { Corridor, room_columns }
-import ./plumbing { Plumbing, valve_columns }
-import ./promises
+import ./corridor { Corridor }
+import ./input
+import ./plumbing { Plumbing }
 import ./report
 import ./rounds
 import ./sheet
-import ./times
 import ./timetable { Timing }
 
 // Works out which water valves to close, and which guests to tell.
@@ -32,8 +31,8 @@ fn load<T: Owned>(file: cli.File, read: fn(Str) -> T fails sheet.BadLine) -> T {
 }
 
 fn load_hotel(rooms: cli.File, valves: cli.File) -> (Corridor, Plumbing) {
-  corridor = load(rooms, text => Corridor.read(text))
-  plumbing = load(valves, text => Plumbing.read(text, corridor))
+  corridor = load(rooms, text => input.read_rooms(text))
+  plumbing = load(valves, text => input.read_valves(text, corridor))
   (corridor, plumbing)
 }
 
@@ -53,7 +52,7 @@ fn run(command: Command) -> Bool {
     }
     :plan(rooms, valves, repairs_file) => {
       (corridor, plumbing) = load_hotel(rooms, valves)
-      repairs = load(repairs_file, text => rounds.read_repairs(text, corridor))
+      repairs = load(repairs_file, text => input.read_repairs(text, corridor))
       schedule = rounds.schedule(plumbing, repairs)
       print(report.plan(corridor, plumbing, repairs, schedule))
       schedule.unplanned.is_empty()
@@ -69,21 +68,21 @@ fn run_schedule(
   shifts: cli.File,
 ) -> Bool {
   (corridor, promised) = load(rooms, text => {
-    listed = Corridor.read(text)
-    by_room = promises.read(text, listed)
-    warn_if_mistyped(rooms, text, room_columns, promises.column)
+    listed = input.read_rooms(text)
+    by_room = input.read_promises(text, listed)
+    warn_if_mistyped(rooms, text, input.room_columns, input.promise_column)
     (listed, by_room)
   })
 
   (plumbing, refills) = load(valves, text => {
-    found = (Plumbing.read(text, corridor), timetable.read_refills(text))
-    warn_if_mistyped(valves, text, valve_columns, timetable.refill_column)
+    found = (input.read_valves(text, corridor), input.read_refills(text))
+    warn_if_mistyped(valves, text, input.valve_columns, input.refill_column)
     found
   })
 
   (repairs, minutes) =
-    load(repairs_file, text => (rounds.read_repairs(text, corridor), timetable.read_minutes(text)))
-  timing = Timing { promised, minutes, refills, shifts: load(shifts, times.read_shifts) }
+    load(repairs_file, text => (input.read_repairs(text, corridor), input.read_minutes(text)))
+  timing = Timing { promised, minutes, refills, shifts: load(shifts, input.read_shifts) }
 
   plan = rounds.schedule(plumbing, repairs)
   timed = timetable.for_rounds(corridor.rooms, plumbing, plan.rounds, timing)

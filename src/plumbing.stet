@@ -4,7 +4,6 @@ import ./overlaps { find_overlaps, lists_overlaps, overlap_without_nesting, smal
 import ./ranges { Flag }
 import ./room_index { RoomIndex }
 import ./room_set { RoomSet }
-import ./sheet
 
 // A valve's position in its file.
 pub type ValveId = Int
@@ -21,25 +20,6 @@ pub type Plumbing {
   claim @overlaps.size == @valves.size
   // Exactly the pairs that overlap without nesting are recorded, and none twice.
   claim every id, valve in @valves { lists_overlaps(@overlaps[id], valve.rooms, @index.sets) }
-
-pub const valve_columns: [Str; 3] = ["valve", "rooms", "stuck"]
-
-pub fn Plumbing.read(csv: Str, corridor: Corridor) -> Plumbing {
-  var valves = List<Valve>(), names = Set<Text>()
-  for row in sheet.rows(csv, valve_columns) {
-    name = row.text("valve")
-    if not names.add(name) { fail row.refusal("valve {name} is listed twice") }
-    tag = ranges.expand(corridor, row.text("rooms"))
-    valves.push(Valve {
-      name,
-      rooms: tag.rooms,
-      is_stuck: row.yes_or_no("stuck"),
-      flags: tag.flags,
-    })
-  }
-
-  Plumbing.new(valves)
-}
 
 pub fn Plumbing.new(take valves: List<Valve>) -> Plumbing {
   claim result.valves == old valves

@@ -1,22 +1,6 @@
 // The hours when guests have been promised water, every day, and the shutoffs that those rule out.
-import ./corridor { Corridor }
-import ./sheet
 import ./spans { Span, are_apart, is_inside }
 import ./times { Hours, minutes_per_day }
-
-pub const column = "needs water"
-
-// Returns each room's promises, in corridor order. The corridor was read from the same text.
-pub fn read(csv: Str, corridor: Corridor) -> List<List<Hours>> {
-  var by_room = List.filled(corridor.rooms.size, List<Hours>())
-  for row in sheet.rows(csv, ["room"], optional: [column]) {
-    if row.is_blank(column) { continue }
-    room = corridor.find(row.text("room")) else panic("the corridor has each row's room")
-    by_room[room] = times.read_hours(row, column)
-  }
-
-  by_room
-}
 
 // The minute, of any date, is within the hours of that day or of the day before.
 spec fn is_within(minute: Int, hours: Hours) -> Bool {

@@ -1,21 +1,4 @@
-import ./sheet { BadLine }
-
-fn promised(csv: Str) -> List<List<Hours>> { read(csv, Corridor.read(csv)) }
-
-fn hours(start: Int, end: Int) -> Hours { Span { start: start * 60, end: end * 60 } }
-
-test "each room keeps its own promises, in whatever order the rooms are listed" {
-  expect promised("room,occupied,Needs Water\n10,y,21:00-03:00;8:00-9:00\n11,y,\n9,n,01:00-02:00\n")
-    == [[hours(1, 2)], [hours(21, 27), hours(8, 9)], []]
-  expect promised("room,occupied\n1,y\n") == [[]]
-}
-
-test "a vacant room's spans have to be valid too" {
-  expect promised("room,occupied,needs water\n1,y,\n2,n,{each("mornings", ";")}\n") fails BadLine {
-    line: 3,
-    ..,
-  }
-}
+import ./fixtures { hours }
 
 test "a shutoff may touch a promise at either end" {
   shutoff = Shutoff(60, [hours(9, 10), hours(11, 12)])

@@ -1,10 +1,9 @@
 // Groups the repairs into rounds of work, with one valve closed for each.
-import ./corridor { Corridor, RoomId }
+import ./corridor { RoomId }
 import ./plumbing { Plumbing, ValveId, isolates, same_shutoff_same_valve }
 import ./ranges { Flag }
 import ./room_index { is_rising }
 import ./room_set { RoomSet }
-import ./sheet
 
 // A repair's position in its file.
 pub type RepairId = Int
@@ -14,14 +13,6 @@ pub data Repair { name: Text, rooms: RoomSet, flags: List<Flag> }
 pub data Round { valve: ValveId, repairs: List<RepairId> }
 
 pub data Schedule { rounds: List<Round>, unplanned: List<RepairId> }
-
-pub fn read_repairs(csv: Str, corridor: Corridor) -> List<Repair> {
-  sheet.rows(csv, ["repair", "rooms"]).map(row => {
-    name = row.text("repair")
-    place = ranges.expand(corridor, row.text("rooms"))
-    Repair { name, rooms: place.rooms, flags: place.flags }
-  })
-}
 
 // Whether we know which rooms have to be dry.
 pub fn Repair.is_located(self) -> Bool {

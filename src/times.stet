@@ -58,15 +58,7 @@ pub fn read_hours(row: Row, column: Str) -> List<Hours> {
   })
 }
 
-pub fn read_shifts(csv: Str) -> List<Span> {
-  sheet.rows(csv, ["date", "hours"]).flat_map(row => {
-    midnight = read_date(row).day_number() * minutes_per_day
-    read_hours(row, "hours")
-      .map(hours => Span { start: midnight + hours.start, end: midnight + hours.end })
-  })
-}
-
-fn read_date(row: Row) -> Date {
+pub fn read_date(row: Row) -> Date {
   written = row.text("date")
   if Date.parse(written) is some(date) and 2000 <= date.year <= 2099 { return date }
   fail row.refusal(

@@ -1,7 +1,8 @@
+import ./input
 import ./sheet { BadLine }
 
 fn shifts(date: Str, hours: Str) -> List<Text> {
-  read_shifts("date,hours\n{date},\"{hours}\"\n").map(span => span_text(span))
+  input.read_shifts("date,hours\n{date},\"{hours}\"\n").map(span => span_text(span))
 }
 
 test "spans are listed with the separators, dashes and spaces of room ranges" {

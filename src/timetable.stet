@@ -5,14 +5,11 @@ import ./plumbing { Plumbing }
 import ./promises { Shutoff, is_promised }
 import ./room_set { RoomSet }
 import ./rounds { Round }
-import ./sheet
 import ./spans { Span, is_inside }
 import ./times { Hours }
 
 pub type RepairMinutes = Int where 1 <= it <= 1440
 pub type RefillMinutes = Int where 0 <= it <= 1440
-
-pub const refill_column = "refill"
 
 // What's needed besides a plan.
 pub data Timing {
@@ -32,29 +29,6 @@ pub data Miss { round: Round, minutes: Int, water_needed_in: List<RoomId> }
 
 // Both lists are in the plan's order.
 pub data Timetable { booked: List<Booking>, missed: List<Miss> }
-
-pub fn read_minutes(csv: Str) -> List<RepairMinutes> {
-  sheet.rows(csv, ["minutes"]).map(row => {
-    written = row.text("minutes")
-    parse_minutes(written) else fail row.refusal(
-      "the minutes cell must be a whole number from 1 to 1440, but it's {written}"
-    )
-  })
-}
-
-fn parse_minutes(text: Str) -> RepairMinutes? { RepairMinutes.of(try text.parse_digits(10)) }
-
-pub fn read_refills(csv: Str) -> List<RefillMinutes> {
-  sheet.rows(csv, [], optional: [refill_column]).map(row => {
-    if row.is_blank(refill_column) { return 0 }
-    written = row.text(refill_column)
-    parse_refill(written) else fail row.refusal(
-      "the refill cell must be a whole number from 0 to 1440, but it's {written}"
-    )
-  })
-}
-
-fn parse_refill(text: Str) -> RefillMinutes? { RefillMinutes.of(try text.parse_digits(10)) }
 
 pub fn for_rounds(rooms: [Room], plumbing: Plumbing, work: [Round], timing: Timing) -> Timetable {
   require timing.promised.size == rooms.size, timing.refills.size == plumbing.valves.size

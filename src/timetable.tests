@@ -1,18 +1,4 @@
 import ./plumbing { Valve }
-import ./sheet { BadLine }
-
-test "a repair takes a whole number of minutes, from 1 to 1440" {
-  expect read_minutes("repair,minutes\na,1\n\nb, 1440\nc,030\n") == [1, 1440, 30]
-  bad = each("0", "1441", "-5", "+30", "30.0", "an hour", "99999999999999999999", "")
-  expect read_minutes("repair,minutes\na,{bad}\n") fails BadLine { line: 2, .. }
-}
-
-test "a refill takes a whole number of minutes, from 0 to 1440, and 0 if none is given" {
-  expect read_refills("valve,Refill\na,0\n\nb, 1440\nc,\nd,020\n") == [0, 1440, 0, 20]
-  expect read_refills("valve\na\nb\n") == [0, 0]
-  bad = each("1441", "-5", "-0", "+20", "20.0", "2 0", "1_0", "slow", "99999999999999999999")
-  expect read_refills("valve,refill\na,{bad}\n") fails BadLine { line: 2, .. }
-}
 
 // The plumber works from minute 0 to 100. Room 1 is vacant, and room 3 has no promise.
 fn one_round(dry: [RoomId], minutes: [RepairMinutes], refill: RefillMinutes = 0) -> Timetable {
