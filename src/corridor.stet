@@ -1,11 +1,13 @@
 // The hotel's real rooms, in corridor order, which is strverscmp's order of their names.
 import ./spelling { Padding }
+import ./times { Hours }
 import ./version_order { Order, VersionOrder, answers_follow, place }
 
 // A room's position in corridor order.
 pub type RoomId = Int
 
-pub data Room { name: Text, is_occupied: Bool }
+// A vacant room may have promises too, though they restrict nothing.
+pub data Room { name: Text, is_occupied: Bool, promised: List<Hours> }
 
 data Entry { name: Text, room: RoomId }
 

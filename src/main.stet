@@ -7,12 +7,12 @@ import cli
 import io
 import system
 import ./corridor { Corridor }
-import ./input
+import ./input { Scope }
 import ./plumbing { Plumbing }
 import ./report
 import ./rounds
-import ./sheet
-import ./timetable { Timing }
+import ./sheet { BadLine, Sheet }
+import ./timetable
 
 // Works out which water valves to close, and which guests to tell.
 type Command =
@@ -25,14 +25,25 @@ Command is cli.Cli
 
 type Failure = bad_input(Text) | lost_output(Text)
 
-fn load<T: Owned>(file: cli.File, read: fn(Str) -> T fails sheet.BadLine) -> T {
+// Prints the file's warnings once it has been accepted.
+fn load<T: Owned>(file: cli.File, read: fn(edit Sheet) -> T fails BadLine) -> T {
   text = io.read_text(file.path()) catch e { fail Failure.bad_input("{e.unquoted()}") }
-  read(text) catch e { fail Failure.bad_input("{file}: line {e.line}: {e.problem}") }
+  {
+    var sheet = Sheet.open(text)
+    contents = read(edit sheet)
+    for warning in sheet.warnings() {
+      Log.line("shutoff: warning: {system.unquoted_line("{file}: {warning}")}")
+    }
+
+    contents
+  } catch e {
+    fail Failure.bad_input("{file}: line {e.line}: {e.problem}")
+  }
 }
 
-fn load_hotel(rooms: cli.File, valves: cli.File) -> (Corridor, Plumbing) {
-  corridor = load(rooms, text => input.read_rooms(text))
-  plumbing = load(valves, text => input.read_valves(text, corridor))
+fn load_hotel(rooms: cli.File, valves: cli.File, scope: Scope) -> (Corridor, Plumbing) {
+  corridor = load(rooms, (edit sheet) => input.read_rooms(edit sheet, scope))
+  plumbing = load(valves, (edit sheet) => input.read_valves(edit sheet, corridor, scope))
   (corridor, plumbing)
 }
 
@@ -46,56 +57,29 @@ fn print(text: Str) {
 fn run(command: Command) -> Bool {
   match command {
     :map(rooms, valves) => {
-      (corridor, plumbing) = load_hotel(rooms, valves)
+      (corridor, plumbing) = load_hotel(rooms, valves, :without_times)
       print(report.map(corridor, plumbing))
       not plumbing.has_problems(corridor)
     }
     :plan(rooms, valves, repairs_file) => {
-      (corridor, plumbing) = load_hotel(rooms, valves)
-      repairs = load(repairs_file, text => input.read_repairs(text, corridor))
+      (corridor, plumbing) = load_hotel(rooms, valves, :without_times)
+      repairs = load(repairs_file, (edit sheet) => input.read_repairs(edit sheet, corridor))
       schedule = rounds.schedule(plumbing, repairs)
       print(report.plan(corridor, plumbing, repairs, schedule))
       schedule.unplanned.is_empty()
     }
-    :schedule(rooms, valves, repairs, shifts) => run_schedule(rooms, valves, repairs, shifts)
+    :schedule(rooms, valves, repairs_file, shifts_file) => {
+      (corridor, plumbing) = load_hotel(rooms, valves, :with_times)
+      timed_repairs =
+        load(repairs_file, (edit sheet) => input.read_timed_repairs(edit sheet, corridor))
+      shifts = load(shifts_file, input.read_shifts)
+      repairs = timed_repairs.map(each => each.repair)
+      plan = rounds.schedule(plumbing, repairs)
+      timed = timetable.for_rounds(corridor.rooms, plumbing, timed_repairs, plan.rounds, shifts)
+      print(report.timed_plan(corridor, plumbing, repairs, plan.unplanned, timed))
+      plan.unplanned.is_empty() and timed.missed.is_empty()
+    }
   }
-}
-
-fn run_schedule(
-  rooms: cli.File,
-  valves: cli.File,
-  repairs_file: cli.File,
-  shifts: cli.File,
-) -> Bool {
-  (corridor, promised) = load(rooms, text => {
-    listed = input.read_rooms(text)
-    by_room = input.read_promises(text, listed)
-    warn_if_mistyped(rooms, text, input.room_columns, input.promise_column)
-    (listed, by_room)
-  })
-
-  (plumbing, refills) = load(valves, text => {
-    found = (input.read_valves(text, corridor), input.read_refills(text))
-    warn_if_mistyped(valves, text, input.valve_columns, input.refill_column)
-    found
-  })
-
-  (repairs, minutes) =
-    load(repairs_file, text => (input.read_repairs(text, corridor), input.read_minutes(text)))
-  timing = Timing { promised, minutes, refills, shifts: load(shifts, input.read_shifts) }
-
-  plan = rounds.schedule(plumbing, repairs)
-  timed = timetable.for_rounds(corridor.rooms, plumbing, plan.rounds, timing)
-  print(report.timed_plan(corridor, plumbing, repairs, plan.unplanned, timed))
-  plan.unplanned.is_empty() and timed.missed.is_empty()
-}
-
-fn warn_if_mistyped(file: cli.File, text: Str, columns: [Str], optional: Str) {
-  strays = sheet.stray_headings(text, columns, optional)
-  if strays.is_empty() { return }
-  quoted = strays.map(heading => "\"{heading}\"").join(", ")
-  message = "{file}: there's no column named {optional}; ignoring {quoted}"
-  Log.line("shutoff: warning: {system.unquoted_line(message)}")
 }
 
 fn main() -> u8 {

@@ -3,13 +3,14 @@ import ./room_set { RoomSet }
 
 // Rooms 0 to 4 are occupied, apart from room 1.
 fn hotel() -> (List<Room>, Plumbing) {
-  rooms = List.filled_by(5, id => Room { name: "{id}", is_occupied: id != 1 })
+  rooms = List.filled_by(5, id => Room { name: "{id}", is_occupied: id != 1, promised: [] })
   tags: List<List<Int>> = [[3, 2, 1, 0], [2], [1]]
   plumbing = Plumbing.new(tags.map(tag => Valve {
     name: "v",
     rooms: RoomSet.of(tag),
     is_stuck: false,
     flags: [],
+    refill: 0,
   }))
 
   (rooms, plumbing)

@@ -4,11 +4,18 @@ import ./overlaps { find_overlaps, lists_overlaps, overlap_without_nesting, smal
 import ./ranges { Flag }
 import ./room_index { RoomIndex }
 import ./room_set { RoomSet }
+import ./times { RefillMinutes }
 
 // A valve's position in its file.
 pub type ValveId = Int
 
-pub data Valve { name: Text, rooms: RoomSet, is_stuck: Bool, flags: List<Flag> }
+pub data Valve {
+  name: Text,
+  rooms: RoomSet,
+  is_stuck: Bool,
+  flags: List<Flag>,
+  refill: RefillMinutes,  // How long its rooms stay dry after it's opened again.
+}
 
 pub type Plumbing {
   pub readonly valves: List<Valve>,

@@ -1,8 +1,7 @@
-import ./fixtures { corridor_of, rooms_1_to_9 }
-import ./input
+import ./fixtures { corridor_of, plumbing_of, rooms_1_to_9 }
 
 fn plumbing(rows: [Str]) -> Plumbing {
-  input.read_valves("valve,rooms,stuck\n" + rows.join("\n"), rooms_1_to_9())
+  plumbing_of("valve,rooms,stuck\n" + rows.join("\n"), rooms_1_to_9())
 }
 
 fn Plumbing.trusted_names(self) -> List<Text> {
@@ -34,7 +33,7 @@ test "a tag that's backwards or has a missing end is distrusted" {
 test "padding and dashes leave a tag in doubt only if they could change its rooms" {
   corridor = corridor_of(["01", "2", "03", "4", "5", "4-5"])
   tags = "valve,rooms,stuck\nuneven,01-5,no\nmisplaced,2-4,no\nambiguous,2;4-5,no\n"
-  found = input.read_valves(tags, corridor)
+  found = plumbing_of(tags, corridor)
   expect found.overlaps.all(ids => ids.is_empty()) and found.trusted_names() == ["uneven"]
 }
 
@@ -63,7 +62,7 @@ test "stuck and untrusted valves are skipped" {
 test "of equal valves, one with a clean tag is preferred, and then the first listed" {
   corridor = corridor_of(["01", "2", "3"])
   tags = "valve,rooms,stuck\na,01-3,no\nb,01;2-3,no\nc,01;2-3,no\nbath,3,no\n"
-  found = input.read_valves(tags, corridor)
+  found = plumbing_of(tags, corridor)
   expect found.is_trusted(0) and found.choice([2]) == "b" and found.name(found.feeder(3)) == "b"
 }
 

@@ -1,13 +1,14 @@
-import ./fixtures { rooms_1_to_9 }
+import ./fixtures { plumbing_of, rooms_1_to_9 }
 import ./input
+import ./sheet { Sheet }
 
 // Returns each round as "valve: repairs", and then the unplanned.
 fn scheduled(places: [Str]) -> List<Text> {
   corridor = rooms_1_to_9()
   valves = "valve,rooms,stuck\nmain,1-8,no\nwest,5-8,no\neast,1-4,no\nbath,2,yes\nsink,3,no\n"
-  plumbing = input.read_valves(valves, corridor)
-  repairs =
-    input.read_repairs("repair,rooms\n" + places.map(place => "leak,{place}\n").join(""), corridor)
+  plumbing = plumbing_of(valves, corridor)
+  var sheet = Sheet.open("repair,rooms\n" + places.map(place => "leak,{place}\n").join(""))
+  repairs = input.read_repairs(edit sheet, corridor)
   found = schedule(plumbing, repairs)
   found.rounds.map(round => "{plumbing.valves[round.valve].name}: {round.repairs}")
     + found.unplanned.map(id => "unplanned: {id}")

@@ -6,55 +6,75 @@ const line_breaks = ascii_set("\r\n")
 
 pub data BadLine { line: Int, problem: Text }
 
-pub type Row { line: Int, cells: Map<Text, Text> }
-
-// Leaves out rows that are wholly blank, which spreadsheets often add. An `optional` column that's
-// absent is read as blank.
+// A file that's being read. Ask for the columns that it must have, and then read its rows.
 //
 // This doesn't use csv.named_reader, which would also judge blank rows and the other columns.
-pub fn rows(text: Str, columns: [Str], optional: [Str] = []) -> List<Row> {
-  var reader = csv.reader(text, ',')
-  header = next_filled(edit reader) else Line { number: 1, cells: [] }
-  var positions = Map<Text, Int?>()
-  for column in columns {
-    positions[column] = header.position_of(column)
-      else fail BadLine { line: header.number, problem: "there's no column named {column}" }
-  }
-
-  for column in optional { positions[column] = header.position_of(column) }
-  var found = List<Row>()
-  while next_filled(edit reader) is some(line) {
-    if line.cells.size != header.cells.size {
-      fail BadLine {
-        line: line.number,
-        problem: "a row has a different number of cells than the header",
-      }
-    }
-
-    var cells = Map<Text, Text>()
-    for column, position in positions {
-      cells[column] = if position is some(at) { line.cells[at] } else { "" }
-    }
-
-    found.push(Row { line: line.number, cells })
-  }
-
-  found
+pub type Sheet {
+  reader: csv.Reader,
+  header: Row,
+  used: List<Int> = [],     // The positions of the columns that have been asked for.
+  absent: List<Text> = [],  // The optional columns that have been asked for in vain.
 }
 
-// Returns the headings that might have been meant as `optional`. If it's absent, those are all that
-// aren't blank or among `columns`.
-pub fn stray_headings(text: Str, columns: [Str], optional: Str) -> List<Text> {
+pub type Column { pub readonly name: Text, position: Int }
+
+// The cells are trimmed, and kept end to end in one text. A file's rows are all held at once, and a
+// text for each cell is slow if there are many other columns.
+pub type Row { line: Int, joined: Text, ends: List<Int> }
+
+// Reads just the header.
+pub fn Sheet.open(text: Str) -> Sheet {
   var reader = csv.reader(text, ',')
-  header = next_filled(edit reader) else return []
-  if header.position_of(optional) is not none { return [] }
-  header.cells.filter(heading => not heading.is_empty() and not columns.has(heading.lower_ascii()))
+  header = next_filled(edit reader) else Row.new(1, [])
+  Sheet { reader, header }
 }
 
-data Line { number: Int, cells: List<Text> }
+pub fn Sheet.column(edit self, name: Str) -> Column {
+  @optional_column(name) else fail @header.refusal("there's no column named {name}")
+}
 
-// Returns the next row that isn't blank, with its cells trimmed.
-fn next_filled(edit reader: csv.Reader) -> Line? {
+pub fn Sheet.optional_column(edit self, name: Str) -> Column? {
+  headings = @header.cells().map(cell => cell.lower_ascii())
+  if headings.count(heading => heading == name) > 1 {
+    fail @header.refusal("two columns are named {name}")
+  }
+
+  position = headings.find(name) else {
+    @absent.push(name)
+    return none
+  }
+
+  @used.push(position)
+  Column { name, position }
+}
+
+// Leaves out rows that are wholly blank, which spreadsheets often add.
+pub fn Sheet.read_rows(edit self) -> List<Row> {
+  var rows = List<Row>()
+  while next_filled(edit @reader) is some(row) {
+    if row.ends.size != @header.ends.size {
+      fail row.refusal("a row has a different number of cells than the header")
+    }
+
+    rows.push(row)
+  }
+
+  rows
+}
+
+// If an optional column is absent, any heading that wasn't asked for may have been meant as it.
+pub fn Sheet.warnings(self) -> List<Text> {
+  var ignored = List<Text>()
+  for position, heading in @header.cells() {
+    if not heading.is_empty() and not @used.has(position) { ignored.push("\"{heading}\"") }
+  }
+
+  if ignored.is_empty() { return [] }
+  @absent.map(name => "there's no column named {name}; ignoring {ignored.join(", ")}")
+}
+
+// Returns the next row that isn't blank.
+fn next_filled(edit reader: csv.Reader) -> Row? {
   while advance(edit reader) {
     if reader.row.any(cell => may_be_ditto(cell)) {
       fail BadLine {
@@ -63,8 +83,8 @@ fn next_filled(edit reader: csv.Reader) -> Line? {
       }
     }
 
-    line = Line { number: reader.line, cells: reader.row.map(cell => unicode.trim(cell)) }
-    if line.cells.any(cell => not cell.is_empty()) { return line }
+    row = Row.new(reader.line, reader.row)
+    if not row.joined.is_empty() { return row }
   }
 
   none
@@ -84,40 +104,44 @@ fn advance(edit reader: csv.Reader) -> Bool {
   }
 }
 
-fn Line.position_of(self, column: Str) -> Int? {
-  names = @cells.map(cell => cell.lower_ascii())
-  if names.count(name => name == column) > 1 {
-    fail BadLine { line: @number, problem: "two columns are named {column}" }
+fn Row.new(line: Int, cells: [Text]) -> Row {
+  var joined = "", ends = List<Int>()
+  for cell in cells {
+    joined.add(unicode.trim(cell))
+    ends.push(joined.size)
   }
 
-  names.find(column)
+  Row { line, joined, ends }
 }
+
+fn Row.cell(self, position: Int) -> Str {
+  start = if position == 0 { 0 } else { @ends[position - 1] }
+  @joined[start..@ends[position]]
+}
+
+fn Row.cells(self) -> List<Str> { List.filled_by(@ends.size, position => @cell(position)) }
 
 pub fn Row.refusal(self, take problem: Text) -> BadLine { BadLine { line: @line, problem } }
 
-fn Row.cell(self, column: Str) -> Str {
-  @cells.get(column) else panic("the column was named when the rows were read")
-}
-
-pub fn Row.is_blank(self, column: Str) -> Bool { @cell(column).is_empty() }
+pub fn Row.is_blank(self, column: Column) -> Bool { @cell(column.position).is_empty() }
 
 // Returns a cell that isn't blank, and is safe to print and to pass to C.
-pub fn Row.text(self, column: Str) -> Text {
-  cell = @cell(column)
-  if cell.is_empty() { fail @refusal("the {column} cell is blank") }
+pub fn Row.text(self, column: Column) -> Text {
+  cell = @cell(column.position)
+  if cell.is_empty() { fail @refusal("the {column.name} cell is blank") }
   if cell.chars.any(char => char.is_unsafe_to_print()) {
-    fail @refusal("the {column} cell has a line break or another control character")
+    fail @refusal("the {column.name} cell has a line break or another control character")
   }
 
   cell
 }
 
 // There's no default, since a wrong guess would leave a guest without notice.
-pub fn Row.yes_or_no(self, column: Str) -> Bool {
+pub fn Row.yes_or_no(self, column: Column) -> Bool {
   answer = @text(column)
   match answer.lower_ascii() {
     "yes" | "y" => true
     "no" | "n" => false
-    else => fail @refusal("the {column} cell must be yes or no, but it's {answer}")
+    else => fail @refusal("the {column.name} cell must be yes or no, but it's {answer}")
   }
 }

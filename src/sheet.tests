@@ -1,6 +1,23 @@
-fn names(text: Str) -> List<Text> { rows(text, ["name"]).map(row => row.text("name")) }
+fn read_column<T: Owned>(
+  text: Str,
+  name: Str,
+  read: fn(Row, Column) -> T fails BadLine,
+) -> List<T> {
+  var sheet = Sheet.open(text)
+  column = sheet.column(name)
+  sheet.read_rows().map(row => read(row, column))
+}
 
-fn answers(text: Str) -> List<Bool> { rows(text, ["ok"]).map(row => row.yes_or_no("ok")) }
+fn names(text: Str) -> List<Text> { read_column(text, "name", (row, column) => row.text(column)) }
+
+fn answers(text: Str) -> List<Bool> {
+  read_column(text, "ok", (row, column) => row.yes_or_no(column))
+}
+
+fn row_lines(text: Str) -> List<Int> {
+  var sheet = Sheet.open(text)
+  sheet.read_rows().map(row => row.line)
+}
 
 test "a spreadsheet's export is read" {
   expect names("\u{feff}Floor, Name \r\n1, 101\u{a0}\r\n,\r\n\r\n2,\"a, b\"\r\n") == ["101", "a, b"]
@@ -32,18 +49,31 @@ test "columns that aren't read may share a name" {
   expect names("notes,name,{each("notes", "Notes")}\na,101,b\n") == ["101"]
 }
 
-test "an optional column is blank if it's absent, and is refused if it's there twice" {
-  expect rows("name\n1\n", ["name"], optional: ["note"])[0].is_blank("note")
-  expect rows("Note,name\na,1\n ,2\n", ["name"], optional: ["note"])
-      .map(row => row.is_blank("note"))
-    == [false, true]
-  expect rows("name,note,note\n", ["name"], optional: ["note"]) fails BadLine { line: 1, .. }
+// Returns whether each row's note is blank, or none if there's no such column.
+fn blank_notes(text: Str) -> List<Bool>? {
+  var sheet = Sheet.open(text)
+  note = try sheet.optional_column("note")
+  sheet.read_rows().map(row => row.is_blank(note))
 }
 
-test "other headings are stray only if the optional column is absent, and they aren't blank" {
-  expect stray_headings(",\n Nose ,NAME,, \u{a0},x y\n", ["name"], "note") == ["Nose", "x y"]
+test "an optional column may be absent or blank, and is refused if it's there twice" {
+  expect blank_notes("name\n1\n") is none
+  expect blank_notes("Note,name\na,1\n ,2\n") is some([false, true])
+  expect blank_notes("name,note,note\n") fails BadLine { line: 1, .. }
+}
+
+fn note_warnings(text: Str) -> List<Text> {
+  var sheet = Sheet.open(text)
+  _ = sheet.optional_column("note")
+  if not text.is_blank() { _ = sheet.column("name") }
+  sheet.warnings()
+}
+
+test "other headings get a warning only if the optional column is absent, and they aren't blank" {
+  expect note_warnings(",\n Nose ,NAME,, \u{a0},x y\n")
+    == [`there's no column named note; ignoring "Nose", "x y"`]
   header = each("", "Name", "name,, ", "name,nose, Note ")
-  expect stray_headings("{header}\n", ["name"], "note").is_empty()
+  expect note_warnings("{header}\n").is_empty()
 }
 
 test "a quote that's never closed is refused with its line" {
@@ -89,7 +119,7 @@ test "other columns and blank rows never change what's read" (
     text.add(",{line.filler.text}".repeat(right.size) + "\n")
   }
 
-  expect rows(text, ["name"]).map(row => (row.line, row.text("name"))) == expected
+  expect read_column(text, "name", (row, column) => (row.line, row.text(column))) == expected
 }
 
 table Typed   | text: Str {
@@ -114,12 +144,12 @@ test "wherever ditto marks are typed, even in the header, each row is read or th
       text.add(row.map(cell => cell.text).join(",") + line_end)
     }
 
-    found = rows(text, []) catch _ {
+    found = row_lines(text) catch _ {
       expect cells.has(:ditto) or cells.has(:loose_ditto)
       continue
     }
 
-    expect (text, found.map(row => row.line)) == (text, copy starts[1..])
+    expect (text, found) == (text, copy starts[1..])
   }
 }
 

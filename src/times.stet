@@ -2,7 +2,7 @@
 import time { Date }
 import unicode
 import ./ranges
-import ./sheet { Row }
+import ./sheet { Column, Row }
 import ./spans { Span }
 
 pub const minutes_per_day = 24 * 60
@@ -11,6 +11,9 @@ const weekdays: [Str; 7] = ["Mon", "Tue", "Wed", "Thu", "Fri", "Sat", "Sun"]
 
 // A span with no date, in minutes from the midnight before it starts. It may end the next day.
 pub type Hours = Span where 0 <= it.start < minutes_per_day and it.end < it.start + minutes_per_day
+
+pub type RepairMinutes = Int where 1 <= it <= minutes_per_day
+pub type RefillMinutes = Int where 0 <= it <= minutes_per_day
 
 data Time { written: Str, minute: Int }  // `minute` counts from midnight, on a 24-hour clock.
 
@@ -33,36 +36,50 @@ fn parse_ends(text: Str) -> (Time, Time)? {
 }
 
 // Reads a cell such as "8:00-12:30; 22:00-04:00".
-pub fn read_hours(row: Row, column: Str) -> List<Hours> {
+pub fn read_hours(row: Row, column: Column) -> List<Hours> {
   listed = ranges.ranges_in(row.text(column))
-  if listed.is_empty() { fail row.refusal("the {column} cell has no times") }
+  if listed.is_empty() { fail row.refusal("the {column.name} cell has no times") }
   listed.map(written => {
     (from, to) = parse_ends(written) else fail row.refusal(
-      "the {column} cell must have spans like 08:00-12:30, from 00:00 to 23:59, but it has {written}"
+      "the {column.name} cell must have spans like 08:00-12:30, from 00:00 to 23:59, but it has {written}"
     )
 
     for end in [from, to] {
       if not end.may_be_afternoon() { continue }
       spellings = "{time_text(end.minute)} or {time_text(end.minute + 12 * 60)}"
       fail row.refusal(
-        "the {column} cell has {end.written}, which could be night or afternoon, so write {spellings}"
+        "the {column.name} cell has {end.written}, which could be night or afternoon, so write {spellings}"
       )
     }
 
     (start, end) = (from.minute, to.minute)
     if start == end {
-      fail row.refusal("the {column} cell has {written}, whose ends are equal")
+      fail row.refusal("the {column.name} cell has {written}, whose ends are equal")
     }
 
     Span { start, end: if end < start { end + minutes_per_day } else { end } }
   })
 }
 
-pub fn read_date(row: Row) -> Date {
-  written = row.text("date")
+// Reads a length of time, which is at most a day.
+pub fn read_minutes(row: Row, column: Column, least: Int) -> Int {
+  claim if succeeds { least <= result <= minutes_per_day }
+
+  written = row.text(column)
+  if written.parse_digits(10) is some(minutes) and least <= minutes <= minutes_per_day {
+    return minutes
+  }
+
+  fail row.refusal(
+    "the {column.name} cell must be a whole number from {least} to {minutes_per_day}, but it's {written}"
+  )
+}
+
+pub fn read_date(row: Row, column: Column) -> Date {
+  written = row.text(column)
   if Date.parse(written) is some(date) and 2000 <= date.year <= 2099 { return date }
   fail row.refusal(
-    "the date cell must be a real date from 2000 to 2099, like 2027-01-11, but it's {written}"
+    "the {column.name} cell must be a real date from 2000 to 2099, like 2027-01-11, but it's {written}"
   )
 }
 

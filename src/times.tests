@@ -1,8 +1,9 @@
 import ./input
-import ./sheet { BadLine }
+import ./sheet { BadLine, Sheet }
 
 fn shifts(date: Str, hours: Str) -> List<Text> {
-  input.read_shifts("date,hours\n{date},\"{hours}\"\n").map(span => span_text(span))
+  var sheet = Sheet.open("date,hours\n{date},\"{hours}\"\n")
+  input.read_shifts(edit sheet).map(span => span_text(span))
 }
 
 test "spans are listed with the separators, dashes and spaces of room ranges" {
@@ -47,8 +48,10 @@ test "every time, at either end of a span, is read as its one meaning or refused
       meant = meanings(hour, minute)
       other = if minute == 0 { "12:30" } else { "12:00" }
       span = if is_start { "{written} - {other}" } else { "{other} - {written}" }
-      row = sheet.rows("hours\n8:00-9:00; {span}\n", ["hours"])[0]
-      hours = read_hours(row, "hours") catch refused {
+      var sheet = Sheet.open("hours\n8:00-9:00; {span}\n")
+      column = sheet.column("hours")
+      row = sheet.read_rows()[0]
+      hours = read_hours(row, column) catch refused {
         expect meant.size == 2 and refused.line == 2
         expect refused.problem.ends_with(meant.map(each => time_text(each)).join(" or "))
         continue

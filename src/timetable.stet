@@ -4,20 +4,11 @@ import ./diary
 import ./plumbing { Plumbing }
 import ./promises { Shutoff, is_promised }
 import ./room_set { RoomSet }
-import ./rounds { Round }
+import ./rounds { Repair, Round }
 import ./spans { Span, is_inside }
-import ./times { Hours }
+import ./times { Hours, RefillMinutes, RepairMinutes }
 
-pub type RepairMinutes = Int where 1 <= it <= 1440
-pub type RefillMinutes = Int where 0 <= it <= 1440
-
-// What's needed besides a plan.
-pub data Timing {
-  promised: List<List<Hours>>,   // For each room, even a vacant one.
-  minutes: List<RepairMinutes>,  // For each repair.
-  refills: List<RefillMinutes>,  // For each valve.
-  shifts: List<Span>,
-}
+pub data TimedRepair { repair: Repair, minutes: RepairMinutes }
 
 // The plumber works during `span`, and the rooms stay dry for `refill` minutes after it.
 pub data Booking { round: Round, span: Span, refill: RefillMinutes }
@@ -30,11 +21,15 @@ pub data Miss { round: Round, minutes: Int, water_needed_in: List<RoomId> }
 // Both lists are in the plan's order.
 pub data Timetable { booked: List<Booking>, missed: List<Miss> }
 
-pub fn for_rounds(rooms: [Room], plumbing: Plumbing, work: [Round], timing: Timing) -> Timetable {
-  require timing.promised.size == rooms.size, timing.refills.size == plumbing.valves.size
+pub fn for_rounds(
+  rooms: [Room],
+  plumbing: Plumbing,
+  repairs: [TimedRepair],
+  work: [Round],
+  shifts: [Span],
+) -> Timetable {
   require every round in work {
-    0 <= round.valve < plumbing.valves.size
-      and every id in round.repairs { 0 <= id < timing.minutes.size }
+    0 <= round.valve < plumbing.valves.size and every id in round.repairs { 0 <= id < repairs.size }
   }
 
   // The rounds are the plan's, and none is forgotten.
@@ -43,32 +38,38 @@ pub fn for_rounds(rooms: [Room], plumbing: Plumbing, work: [Round], timing: Timi
 
   // Every round lies within the shifts, lasts as long as its repairs need, and overlaps no other.
   claim every booking in result.booked {
-    every minute in booking.span.start..booking.span.end { is_inside(minute, timing.shifts) }
+    every minute in booking.span.start..booking.span.end { is_inside(minute, shifts) }
   }
 
   claim every booking in result.booked {
-    booking.span.end - booking.span.start == booking.round.repairs.sum(id => timing.minutes[id])
+    booking.span.end - booking.span.start == booking.round.repairs.sum(id => repairs[id].minutes)
   }
 
   claim never_overlap(result.booked)
 
   // Only the closed valve's own refill counts.
-  claim every booking in result.booked { booking.refill == timing.refills[booking.round.valve] }
+  claim every booking in result.booked {
+    booking.refill == plumbing.valves[booking.round.valve].refill
+  }
 
   // No occupied room is without water at a time when it was promised water.
   claim every booking in result.booked {
     every id, room in rooms {
       if room.is_occupied and plumbing.valves[booking.round.valve].rooms.has(id) {
         every minute in booking.span.start..booking.span.end + booking.refill {
-          not is_promised(minute, timing.promised[id])
+          not is_promised(minute, room.promised)
         }
       }
     }
   }
 
-  guests = work.map(round => timing.promised_rooms(rooms, plumbing.valves[round.valve].rooms))
-  shutoffs = List.filled_by(work.size, at => timing.shutoff(work[at], guests[at]))
-  outcomes = diary.book_all(shutoffs, timing.shifts)
+  shutoffs = work.map(round => {
+    valve = plumbing.valves[round.valve]
+    minutes = round.repairs.sum(id => repairs[id].minutes)
+    Shutoff(minutes, promises_in(rooms, valve.rooms), valve.refill)
+  })
+
+  outcomes = diary.book_all(shutoffs, shifts)
   var booked = List<Booking>(), missed = List<Miss>()
   for at, outcome in outcomes {
     invariant booked.size + missed.size == at
@@ -82,10 +83,13 @@ pub fn for_rounds(rooms: [Room], plumbing: Plumbing, work: [Round], timing: Timi
     }
 
     (round, minutes) = (work[at], shutoffs[at].minutes)
+    valve = plumbing.valves[round.valve]
     match outcome {
-      :booked(span) => booked.push(Booking { round, span, refill: timing.refills[round.valve] })
+      :booked(span) => booked.push(Booking { round, span, refill: valve.refill })
       :no_time => missed.push(Miss { round, minutes, water_needed_in: [] })
-      :water_needed => missed.push(Miss { round, minutes, water_needed_in: guests[at] })
+      :water_needed => {
+        missed.push(Miss { round, minutes, water_needed_in: promised_rooms(rooms, valve.rooms) })
+      }
     }
   }
 
@@ -93,13 +97,18 @@ pub fn for_rounds(rooms: [Room], plumbing: Plumbing, work: [Round], timing: Timi
 }
 
 // Returns the dry rooms that are occupied and have a promise.
-fn Timing.promised_rooms(self, rooms: [Room], dry: RoomSet) -> List<RoomId> {
-  dry.rooms().filter(id => rooms[id].is_occupied and not @promised[id].is_empty())
+fn promised_rooms(rooms: [Room], dry: RoomSet) -> List<RoomId> {
+  dry.rooms().filter(id => rooms[id].is_occupied and not rooms[id].promised.is_empty())
 }
 
-fn Timing.shutoff(self, round: Round, guests: [RoomId]) -> Shutoff {
-  minutes = round.repairs.sum(id => @minutes[id])
-  Shutoff(minutes, guests.flat_map(id => @promised[id]), @refills[round.valve])
+fn promises_in(rooms: [Room], dry: RoomSet) -> List<Hours> {
+  claim every id, room in rooms {
+    if room.is_occupied and dry.has(id) {
+      every hours in room.promised { result.has(hours) }
+    }
+  }
+
+  promised_rooms(rooms, dry).flat_map(id => rooms[id].promised)
 }
 
 spec fn is_listed(round: Round, booked: [Booking], missed: [Miss]) -> Bool {

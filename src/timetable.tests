@@ -2,22 +2,19 @@ import ./plumbing { Valve }
 
 // The plumber works from minute 0 to 100. Room 1 is vacant, and room 3 has no promise.
 fn one_round(dry: [RoomId], minutes: [RepairMinutes], refill: RefillMinutes = 0) -> Timetable {
-  rooms = List.filled_by(4, id => Room { name: "{id}", is_occupied: id != 1 })
-  plumbing = Plumbing([Valve { name: "v", rooms: RoomSet.of(dry), is_stuck: false, flags: [] }])
-  timing = Timing {
-    promised: [
-      [Span { start: 0, end: 20 }],
-      [Span { start: 0, end: 90 }],
-      [Span { start: 600, end: 700 }],
-      [],
-    ],
-    minutes,
-    refills: [refill],
-    shifts: [Span { start: 0, end: 100 }],
-  }
-
+  promised: List<List<Hours>> = [
+    [Span { start: 0, end: 20 }],
+    [Span { start: 0, end: 90 }],
+    [Span { start: 600, end: 700 }],
+    [],
+  ]
+  rooms =
+    List.filled_by(4, id => Room { name: "{id}", is_occupied: id != 1, promised: promised[id] })
+  valve = Valve { name: "v", rooms: RoomSet.of(dry), is_stuck: false, flags: [], refill }
+  repair = Repair { name: "r", rooms: valve.rooms, flags: [] }
+  repairs = minutes.map(length => TimedRepair { repair, minutes: length })
   round = Round { valve: 0, repairs: List.filled_by(minutes.size, id => id) }
-  for_rounds(rooms, plumbing, [round], timing)
+  for_rounds(rooms, Plumbing([valve]), repairs, [round], [Span { start: 0, end: 100 }])
 }
 
 test "a round lasts for all of its repairs, and waits only for the guests that it leaves dry" {
