@@ -65,9 +65,6 @@ pub spec fn Corridor.is_between_unpadded(
       <= place(order, spelling.unpadded(last))
 }
 
-// These separate the ranges on a tag, so no room's name has one.
-pub const separators = ascii_set(",;")
-
 pub fn Corridor.new(listed: [Room]) -> Corridor {
   proved require listed.all_distinct(room => room.name)
   claim is_permutation(result.rooms, listed)

@@ -3,8 +3,9 @@
 // A refusal names the first mistake that's found. The column that only `schedule` reads is looked
 // at last, after every row's other cells, so a file that `plan` refuses gets the same message here.
 import unicode
-import ./corridor { Corridor, Room, separators }
+import ./corridor { Corridor, Room }
 import ./plumbing { Plumbing, Valve }
+import ./punctuation { separators }
 import ./ranges
 import ./rounds { Repair }
 import ./sheet { Column, Row, Sheet }

@@ -1,6 +1,7 @@
 // Expands handwritten ranges, such as "201-218, 3A-3F", against the real rooms.
 import unicode
-import ./corridor { Corridor, RoomId, separators }
+import ./corridor { Corridor, RoomId }
+import ./punctuation { is_dash, items_in }
 import ./room_set { RoomSet }
 import ./spelling
 import ./version_order { Order, VersionOrder, answers_follow, place }
@@ -40,21 +41,15 @@ pub type Expansion {
   meanings: ProofOnly<List<Meaning>>,  // How each range was read.
 }
 
-pub fn ranges_in(written: Str) -> List<Str> {
-  written.split_in(separators).map(part => unicode.trim(part)).filter(part => part != "")
-}
-
-pub fn is_dash(char: Char) -> Bool { char is '-' | '–' | '—' }
-
 pub fn expand(corridor: Corridor, written: Str) -> Expansion {
   // Each range is read at one of its dashes or as a single room. A missing end or inconsistent
   // padding is flagged.
-  claim result.meanings.size == ranges_in(written).size
+  claim result.meanings.size == items_in(written).size
   claim every at, meaning in result.meanings {
-    meaning.is_reading_of(ranges_in(written)[at], corridor)
+    meaning.is_reading_of(items_in(written)[at], corridor)
   }
 
-  claim has_flags_of(result.flags, ranges_in(written), result.meanings)
+  claim has_flags_of(result.flags, items_in(written), result.meanings)
 
   // A tag is in doubt unless each of its ranges is a real room, or runs between two of them.
   claim if is_plain(result.flags) {
@@ -71,7 +66,7 @@ pub fn expand(corridor: Corridor, written: Str) -> Expansion {
     }
   }
 
-  ranges = ranges_in(written)
+  ranges = items_in(written)
   var parts = List<RoomSet>(), flags = List<Flag>()
   spec var meanings = List<Meaning>()
   if ranges.is_empty() { flags.push(Flag { range: written, flaw: :no_rooms }) }

@@ -1,7 +1,7 @@
 // Reads and writes times. Minutes are counted from the start of 1970, and every day has 24 hours.
 import time { Date }
 import unicode
-import ./ranges
+import ./punctuation { is_dash, items_in }
 import ./sheet { Column, Row }
 import ./spans { Span }
 
@@ -31,13 +31,13 @@ fn parse_time(text: Str) -> Time? {
 fn Time.may_be_afternoon(self) -> Bool { @written[0] != '0' and 60 <= @minute < 7 * 60 }
 
 fn parse_ends(text: Str) -> (Time, Time)? {
-  (at, dash) = try unicode.char_indices(text).first_where(((_, char)) => ranges.is_dash(char))
+  (at, dash) = try unicode.char_indices(text).first_where(((_, char)) => is_dash(char))
   (try parse_time(text[..at]), try parse_time(text[at + dash.utf8_size()..]))
 }
 
 // Reads a cell such as "8:00-12:30; 22:00-04:00".
 pub fn read_hours(row: Row, column: Column) -> List<Hours> {
-  listed = ranges.ranges_in(row.text(column))
+  listed = items_in(row.text(column))
   if listed.is_empty() { fail row.refusal("the {column.name} cell has no times") }
   listed.map(written => {
     (from, to) = parse_ends(written) else fail row.refusal(
