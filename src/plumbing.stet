@@ -1,7 +1,7 @@
 // Works out which valves can be trusted, which feed which, and which to close for a repair.
 import ./corridor { Corridor, RoomId }
+import ./flaws { Flag, is_in_doubt, leaves_doubt }
 import ./overlaps { find_overlaps, lists_overlaps, overlap_without_nesting, smaller_is_inside }
-import ./ranges { Flag }
 import ./room_index { RoomIndex }
 import ./room_set { RoomSet }
 import ./times { RefillMinutes }
@@ -36,7 +36,7 @@ pub fn Plumbing.new(take valves: List<Valve>) -> Plumbing {
 }
 
 pub spec fn trusted(valve: Valve, valves: [Valve]) -> Bool {
-  (every flag in valve.flags { not ranges.leaves_doubt(flag.flaw) })
+  (every flag in valve.flags { not leaves_doubt(flag.flaw) })
     and every other in valves { not overlap_without_nesting(valve.rooms, other.rooms) }
 }
 
@@ -45,7 +45,7 @@ pub fn Plumbing.is_trusted(self, id: ValveId) -> Bool {
   require 0 <= id < @valves.size
   claim result == trusted(@valves[id], @valves)
 
-  @overlaps[id].is_empty() and ranges.is_plain(@valves[id].flags)
+  @overlaps[id].is_empty() and not is_in_doubt(@valves[id].flags)
 }
 
 pub spec fn isolates(valve: Valve, rooms: RoomSet, valves: [Valve]) -> Bool {

@@ -1,39 +1,11 @@
 // Expands handwritten ranges, such as "201-218, 3A-3F", against the real rooms.
 import unicode
 import ./corridor { Corridor, RoomId }
+import ./flaws { Flag, Flaw, has_doubt_besides_missing_ends, is_in_doubt }
 import ./punctuation { is_dash, items_in }
 import ./room_set { RoomSet }
 import ./spelling
 import ./version_order { Order, VersionOrder, answers_follow, place }
-
-pub type Flaw =
-  | missing_end(Text)
-  | unlike_end(end: Text, nearest: Text)  // A missing end looks like a slip, as in 201-2018.
-  | uneven_padding(Text, Text)
-  | misplaced(room: Text)        // Zero padding decides whether this room is in the range.
-  | left_out(rooms: List<Text>)  // Padding leaves these out, but they're unlike the ends.
-  | backwards
-  | no_rooms
-  | ambiguous  // The rooms' own names have dashes, and the range can be read in several ways.
-
-// After the other flaws, a range still has one plain meaning.
-pub table leaves_doubt(flaw: Flaw) -> Bool {
-  :missing_end(_)       => true
-  :unlike_end(_, _)     => true
-  :uneven_padding(_, _) => false
-  :misplaced(_)         => true
-  :left_out(_)          => false
-  :backwards            => true
-  :no_rooms             => true
-  :ambiguous            => true
-}
-
-// A missing end leaves a range in doubt, but doesn't count against one way of reading its dashes.
-fn spoils_reading(flaw: Flaw) -> Bool { leaves_doubt(flaw) and flaw is not :missing_end(_) }
-
-pub data Flag { range: Text, flaw: Flaw }
-
-pub fn is_plain(flags: [Flag]) -> Bool { not flags.any(flag => leaves_doubt(flag.flaw)) }
 
 pub type Expansion {
   pub readonly rooms: RoomSet,
@@ -52,7 +24,7 @@ pub fn expand(corridor: Corridor, written: Str) -> Expansion {
   claim has_flags_of(result.flags, items_in(written), result.meanings)
 
   // A tag is in doubt unless each of its ranges is a real room, or runs between two of them.
-  claim if is_plain(result.flags) {
+  claim if not is_in_doubt(result.flags) {
     every meaning in result.meanings { meaning.ends.are_real(corridor) }
   }
 
@@ -184,7 +156,7 @@ fn likeliest(corridor: Corridor, range: Str, meanings: [Meaning]) -> Meaning {
       and (result.flaws == meaning.flaws or result.flaws == meaning.flaws + [:ambiguous])
   }
 
-  sensible = meanings.filter(meaning => not meaning.flaws.any(flaw => spoils_reading(flaw)))
+  sensible = meanings.filter(meaning => not has_doubt_besides_missing_ends(meaning.flaws))
   match sensible {
     [only] => only
     [first, ..] => Meaning { ..first, flaws: first.flaws + [:ambiguous] }
@@ -348,7 +320,7 @@ spec fn doubts_strays(
   corridor: Corridor,
   order: Order,
 ) -> Bool {
-  (any flaw in flaws { spoils_reading(flaw) }) or every id in covered {
+  has_doubt_besides_missing_ends(flaws) or every id in covered {
     corridor.is_between_unpadded(id, ends.first, ends.last, order)
   }
 }
@@ -362,7 +334,7 @@ spec fn flags_omissions(
   corridor: Corridor,
   order: Order,
 ) -> Bool {
-  ends.first == ends.last or (any flaw in flaws { spoils_reading(flaw) }) or every id: RoomId {
+  ends.first == ends.last or has_doubt_besides_missing_ends(flaws) or every id: RoomId {
     if corridor.is_between_unpadded(id, ends.first, ends.last, order) and not covered.has(id) {
       any flaw in flaws {
         flaw is :left_out(names) and names.has(corridor.rooms[id].name)

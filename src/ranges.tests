@@ -175,7 +175,7 @@ test "however it's padded, a range that makes sense covers the numbers between i
 ) {
   names = Set.of(rooms.map(room => room.name())).keys().join(" ")
   outcome = expanded(names, "{first.name()}-{last.name()}")
-  if outcome.flaws.any(flaw => spoils_reading(flaw)) { return }
+  if has_doubt_besides_missing_ends(outcome.flaws) { return }
   for room in rooms {
     expect outcome.rooms.words().has(room.name()) == (first.number <= room.number <= last.number)
   }
@@ -225,7 +225,7 @@ table Fragment | text: Str {
 
 test "any scribble covers a room or makes no sense" (fragments: List<Fragment>) {
   outcome = expanded("0 01 1 10 1A A-1 é1", fragments.map(fragment => fragment.text).join(""))
-  expect outcome.rooms != "" or outcome.flaws.any(flaw => spoils_reading(flaw))
+  expect outcome.rooms != "" or has_doubt_besides_missing_ends(outcome.flaws)
 }
 
 fn verdict(corridor: Corridor, written: Str) -> Verdict {
@@ -239,8 +239,8 @@ fn verdict(corridor: Corridor, written: Str) -> Verdict {
     }),
     has_uneven_padding: found.flags.any(flag => flag.flaw is :uneven_padding(_, _) | :misplaced(_)),
     left_out: found.flags.flat_map(flag => if flag.flaw is :left_out(names) { names } else { [] }),
-    makes_sense: not found.flags.any(flag => spoils_reading(flag.flaw)),
-    is_in_doubt: not is_plain(found.flags),
+    makes_sense: not has_doubt_besides_missing_ends(found.flags.map(flag => flag.flaw)),
+    is_in_doubt: is_in_doubt(found.flags),
   }
 }
 

@@ -1,9 +1,9 @@
 // Words the output. Valves, rounds and notices are in corridor order, and repairs and problems are
 // in the order of their files.
 import ./corridor { Corridor, Room, RoomId }
+import ./flaws { Flag }
 import ./notices { Notice, TimedNotice }
 import ./plumbing { Plumbing, ValveId }
-import ./ranges { Flag }
 import ./rounds { Repair, RepairId, Round, Schedule }
 import ./room_set { RoomSet }
 import ./spans { Span }

@@ -1,7 +1,7 @@
 // Groups the repairs into rounds of work, with one valve closed for each.
 import ./corridor { RoomId }
+import ./flaws { Flag, is_in_doubt, leaves_doubt }
 import ./plumbing { Plumbing, ValveId, isolates, same_shutoff_same_valve }
-import ./ranges { Flag }
 import ./room_index { is_rising }
 import ./room_set { RoomSet }
 
@@ -16,9 +16,9 @@ pub data Schedule { rounds: List<Round>, unplanned: List<RepairId> }
 
 // Whether we know which rooms have to be dry.
 pub fn Repair.is_located(self) -> Bool {
-  claim result == (@rooms.size > 0 and every flag in @flags { not ranges.leaves_doubt(flag.flaw) })
+  claim result == (@rooms.size > 0 and every flag in @flags { not leaves_doubt(flag.flaw) })
 
-  not @rooms.is_empty() and ranges.is_plain(@flags)
+  not @rooms.is_empty() and not is_in_doubt(@flags)
 }
 
 fn Repair.valve(self, plumbing: Plumbing) -> ValveId? {
