@@ -1,8 +1,8 @@
 // Expands handwritten ranges, such as "201-218, 3A-3F", against the real rooms.
-import unicode
 import ./corridor { Corridor, RoomId }
 import ./flaws { Flag, Flaw, has_doubt_besides_missing_ends, is_in_doubt }
-import ./punctuation { is_dash, items_in }
+import ./punctuation { items_in }
+import ./range_ends { Ends, readings }
 import ./room_set { RoomSet }
 import ./spelling
 import ./version_order { Order, VersionOrder, answers_follow, place }
@@ -50,33 +50,6 @@ pub fn expand(corridor: Corridor, written: Str) -> Expansion {
   }
 
   Expansion { rooms: RoomSet.union_of(parts), flags, meanings: proof_only(meanings) }
-}
-
-// A single room is a range whose ends are the same.
-data Ends { first: Text, last: Text }
-
-fn Ends.names(self) -> List<Text> {
-  if @first == @last { [@first] } else { [@first, @last] }
-}
-
-fn Ends.real_count(self, corridor: Corridor) -> Int {
-  [@first, @last].count(end => corridor.find(end) is not none)
-}
-
-// A dash may join two ends, or be part of a name, as in B-1-B-9. The last reading is a single room.
-fn readings(range: Str) -> List<Ends> {
-  claim result.has(Ends { first: range, last: range })
-
-  var found = List<Ends>()
-  for (at, char) in unicode.char_indices(range) {
-    if not is_dash(char) { continue }
-    first = unicode.trim(range[..at])
-    last = unicode.trim(range[at + char.utf8_size()..])
-    if first != "" and last != "" { found.push(Ends { first, last }) }
-  }
-
-  found.push(Ends { first: range, last: range })
-  found
 }
 
 // What a range covers if these are its ends.
@@ -148,7 +121,7 @@ fn expand_range(corridor: Corridor, range: Str) -> Meaning {
 }
 
 // Chooses among readings that each have a missing end, as all of B-1-B-9's do if the rooms are B-2
-// to B-8.
+// to B-8. The range is in doubt whichever is chosen, but its rooms can still overlap a good tag's.
 fn likeliest(corridor: Corridor, range: Str, meanings: [Meaning]) -> Meaning {
   claim any meaning in meanings {
     result.ends == meaning.ends
@@ -160,23 +133,9 @@ fn likeliest(corridor: Corridor, range: Str, meanings: [Meaning]) -> Meaning {
   match sensible {
     [only] => only
     [first, ..] => Meaning { ..first, flaws: first.flaws + [:ambiguous] }
-    [] => meanings.max_by(meaning => meaning.ends.likelihood(range, corridor))
+    [] => meanings.min_by(meaning => Int(meaning.ends.evidence(range, corridor)))
       else panic("a range has a reading")
   }
-}
-
-// Ranks readings that are all spoiled. The choice still matters, since the rooms of a doubtful tag
-// can overlap a good one's. Where rooms are named like 2-1, 2-3 is a missing room, and not floor 2.
-fn Ends.likelihood(self, range: Str, corridor: Corridor) -> (Bool, Bool, Bool, Int) {
-  is_one_room = @first == range
-  is_split_evenly = not is_one_room and spelling.are_alike(@first, @last)
-  real_count = @real_count(corridor)
-  (
-    is_split_evenly and real_count > 0,
-    is_one_room and corridor.has_room_like(range),
-    is_split_evenly,
-    real_count,
-  )
 }
 
 fn end_flaws(corridor: Corridor, ends: Ends, covered: [RoomId]) -> List<Flaw> {
@@ -287,10 +246,6 @@ spec fn has_flags_of(flags: [Flag], ranges: [Str], meanings: [Meaning]) -> Bool 
       any flag in flags { flag.range == ranges[at] and flag.flaw == flaw }
     }
   }
-}
-
-spec fn Ends.are_real(self, corridor: Corridor) -> Bool {
-  corridor.has_room(@first) and corridor.has_room(@last)
 }
 
 spec fn Meaning.is_reading_of(self, range: Str, corridor: Corridor) -> Bool {

@@ -109,6 +109,12 @@ test "a suite named like a range doesn't hide a range that has a real end" {
     == Outcome { rooms: "214 218", flaws: [:missing_end("2018"), :unlike_end("2018", "218")] }
 }
 
+test "of readings that make no sense, like ends count for more than one real end" {
+  expect expanded("B B-2 B-8", "B-1-B-10").rooms == "B-2 B-8"
+  expect expanded("B-2 B-8", "B-2-F")
+    == Outcome { rooms: "B-2 B-8", flaws: [:missing_end("F"), :unlike_end("F", "B-8")] }
+}
+
 test "a range with a missing end is ambiguous only if two readings make sense" {
   // This may be 1 to 2-3, or 1-2 to 3.
   expect expanded("1 1-3 2-2 3", "1-2-3").flaws == [:missing_end("2-3"), :ambiguous]
