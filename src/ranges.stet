@@ -3,6 +3,7 @@ import ./corridor { Corridor, RoomId }
 import ./flaws { Flag, Flaw, has_doubt_besides_missing_ends, is_in_doubt }
 import ./punctuation { items_in }
 import ./range_ends { Ends, readings }
+import ./range_padding { doubts_strays, flags_clashes, flags_omissions, padding_flaws }
 import ./room_set { RoomSet }
 import ./spelling
 import ./version_order { Order, VersionOrder, answers_follow, place }
@@ -58,6 +59,7 @@ data Meaning { ends: Ends, rooms: List<RoomId>, flaws: List<Flaw> }
 fn Meaning.of(corridor: Corridor, ends: Ends) -> Meaning {
   claim result.ends == ends and flags_missing_ends(result.flaws, ends, corridor)
   claim flags_clashes(result.flaws, ends, result.rooms, corridor)
+  claim not result.flaws.has(:ambiguous)
   claim every order: Order {
     if corridor.is_sorted_by(order) and answers_follow(order) { result.is_exact(corridor, order) }
   }
@@ -159,79 +161,6 @@ fn end_flaws(corridor: Corridor, ends: Ends, covered: [RoomId]) -> List<Flaw> {
   flaws
 }
 
-fn padding_flaws(corridor: Corridor, ends: Ends, covered: [RoomId]) -> List<Flaw> {
-  claim every flaw in result { flaw is :uneven_padding(_, _) | :misplaced(_) | :left_out(_) }
-  claim flags_clashes(result, ends, covered, corridor)
-  claim every order: Order {
-    if corridor.is_sorted_by(order) and answers_follow(order) {
-      doubts_strays(result, ends, covered, corridor, order)
-        and flags_omissions(result, ends, covered, corridor, order)
-    }
-  }
-
-  var flaws = List<Flaw>()
-  if spelling.paddings_clash(ends.first, ends.last) {
-    flaws.push(:uneven_padding(ends.first, ends.last))
-  }
-
-  for end in ends.names() {
-    if corridor.find(end) is none and corridor.between_unpadded(end, end).min() is some(twin) {
-      flaws.push(:uneven_padding(end, corridor.rooms[twin].name))
-    }
-  }
-
-  // If a single room is missing, its twin has been named above.
-  if ends.first == ends.last and covered.is_empty() { return flaws }
-
-  // strverscmp puts 03 before 1, so 1-12 leaves out a room that its writer surely meant, and 05-12
-  // takes in 3A. It's less clear that 01-09 means 3A, which may be on the third floor.
-  disputed = disputed_rooms(corridor, ends, covered)
-  written = Set.of(covered)
-  misplaced = disputed.first_where(room => {
-    name = corridor.rooms[room].name
-    written.has(room)
-      or spelling.unpadded(name) != name
-      or ends.names().any(end => spelling.are_alike(end, name))
-  })
-
-  if misplaced is some(room) { return flaws + [:misplaced(corridor.rooms[room].name)] }
-
-  // The rooms inside may still clash, with each other or with an end, as 3 does in 01-12.
-  if flaws.is_empty() {
-    examples = corridor.padding_examples(covered)
-    names = [ends.first[..], ends.last[..]] + examples.map(room => corridor.rooms[room].name[..])
-    if spelling.find_clash(names) is some((a, b)) { flaws.push(:uneven_padding(a, b)) }
-  }
-
-  if not disputed.is_empty() {
-    flaws.push(:left_out(disputed.map(room => corridor.rooms[room].name)))
-  }
-
-  flaws
-}
-
-// Returns the rooms that zero padding brings into a range or leaves out of it, in corridor order.
-fn disputed_rooms(corridor: Corridor, ends: Ends, covered: [RoomId]) -> List<RoomId> {
-  claim every order: Order {
-    if corridor.is_sorted_by(order) and answers_follow(order) {
-      every id: RoomId {
-        result.has(id)
-          == (covered.has(id) != corridor.is_between_unpadded(id, ends.first, ends.last, order))
-      }
-    }
-  }
-
-  in_just_one(covered, corridor.between_unpadded(ends.first, ends.last))
-}
-
-fn in_just_one(a: [RoomId], b: [RoomId]) -> List<RoomId> {
-  claim every id: RoomId { result.has(id) == (a.has(id) != b.has(id)) }
-
-  if a == b { return [] }  // This usual case is much quicker than building the sets.
-  (in_a, in_b) = (Set.of(a), Set.of(b))
-  (a.filter(id => not in_b.has(id)) + b.filter(id => not in_a.has(id))).sorted()
-}
-
 // The rest defines the words that the claims above use.
 
 spec fn has_rooms_of(rooms: RoomSet, meanings: [Meaning]) -> Bool {
@@ -267,64 +196,10 @@ spec fn Meaning.is_exact(self, corridor: Corridor, order: Order) -> Bool {
     }
 }
 
-// A valve is never trusted to shut off a room that only zero padding puts in its range.
-spec fn doubts_strays(
-  flaws: [Flaw],
-  ends: Ends,
-  covered: [RoomId],
-  corridor: Corridor,
-  order: Order,
-) -> Bool {
-  has_doubt_besides_missing_ends(flaws) or every id in covered {
-    corridor.is_between_unpadded(id, ends.first, ends.last, order)
-  }
-}
-
-// No guest misses a notice because of zero padding, unless the range is in doubt or a flag names
-// the room. A single room isn't a range, so 02 may leave out a room 2.
-spec fn flags_omissions(
-  flaws: [Flaw],
-  ends: Ends,
-  covered: [RoomId],
-  corridor: Corridor,
-  order: Order,
-) -> Bool {
-  ends.first == ends.last or has_doubt_besides_missing_ends(flaws) or every id: RoomId {
-    if corridor.is_between_unpadded(id, ends.first, ends.last, order) and not covered.has(id) {
-      any flaw in flaws {
-        flaw is :left_out(names) and names.has(corridor.rooms[id].name)
-      }
-    }
-  }
-}
-
 // Each end that isn't a room is flagged as missing, and nothing else is.
 spec fn flags_missing_ends(flaws: [Flaw], ends: Ends, corridor: Corridor) -> Bool {
   every name: Text {
     flaws.has(:missing_end(name))
       == ((name == ends.first or name == ends.last) and not corridor.has_room(name))
   }
-}
-
-spec fn flags_clashes(flaws: [Flaw], ends: Ends, covered: [RoomId], corridor: Corridor) -> Bool {
-  is_evenly_padded(ends, covered, corridor)
-    or any flaw in flaws { flaw is :uneven_padding(_, _) | :misplaced(_) }
-}
-
-// No two names clash, among the ends and the rooms between them.
-spec fn is_evenly_padded(ends: Ends, covered: [RoomId], corridor: Corridor) -> Bool {
-  opaque
-  every a: Text {
-    every b: Text {
-      if a != b and is_named(a, ends, covered, corridor) and is_named(b, ends, covered, corridor) {
-        not spelling.paddings_clash(a, b)
-      }
-    }
-  }
-}
-
-spec fn is_named(name: Str, ends: Ends, covered: [RoomId], corridor: Corridor) -> Bool {
-  name == ends.first
-    or name == ends.last
-    or any id in covered { corridor.rooms.get(id) is some(room) and room.name == name }
 }
