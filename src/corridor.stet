@@ -17,6 +17,8 @@ pub type Corridor {
   as_written: List<Entry>,  // Both lists are sorted by name.
   unpadded: List<Entry>,
   patterns: Set<Text>,
+  // These two follow from the names, and are stored for speed. Thousands of tags may each cover
+  // thousands of rooms, and checking or printing them would otherwise read every name again.
   paddings: List<Padding>,  // For each room.
   breaks: List<RoomId>,     // The rooms that aren't named and padded like the one before, in order.
 }

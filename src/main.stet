@@ -64,9 +64,9 @@ fn run(command: Command) -> Bool {
     :plan(rooms, valves, repairs_file) => {
       (corridor, plumbing) = load_hotel(rooms, valves, :without_times)
       repairs = load(repairs_file, (edit sheet) => input.read_repairs(edit sheet, corridor))
-      schedule = rounds.schedule(plumbing, repairs)
-      print(report.plan(corridor, plumbing, repairs, schedule))
-      schedule.unplanned.is_empty()
+      plan = rounds.plan(plumbing, repairs)
+      print(report.plan(corridor, plumbing, repairs, plan))
+      plan.unplanned.is_empty()
     }
     :schedule(rooms, valves, repairs_file, shifts_file) => {
       (corridor, plumbing) = load_hotel(rooms, valves, :with_times)
@@ -74,7 +74,7 @@ fn run(command: Command) -> Bool {
         load(repairs_file, (edit sheet) => input.read_timed_repairs(edit sheet, corridor))
       shifts = load(shifts_file, input.read_shifts)
       repairs = timed_repairs.map(each => each.repair)
-      plan = rounds.schedule(plumbing, repairs)
+      plan = rounds.plan(plumbing, repairs)
       timed = timetable.for_rounds(corridor.rooms, plumbing, timed_repairs, plan.rounds, shifts)
       print(report.timed_plan(corridor, plumbing, repairs, plan.unplanned, timed))
       plan.unplanned.is_empty() and timed.missed.is_empty()

@@ -4,7 +4,7 @@ import ./corridor { Corridor, Room, RoomId }
 import ./flaws { Flag }
 import ./notices { Notice, TimedNotice }
 import ./plumbing { Plumbing, ValveId }
-import ./rounds { Repair, RepairId, Round, Schedule }
+import ./rounds { Repair, RepairId, Round, Plan }
 import ./room_set { RoomSet }
 import ./spans { Span }
 import ./times
@@ -23,17 +23,17 @@ pub fn map(corridor: Corridor, plumbing: Plumbing) -> Text {
   ])
 }
 
-pub fn plan(corridor: Corridor, plumbing: Plumbing, repairs: [Repair], schedule: Schedule) -> Text {
+pub fn plan(corridor: Corridor, plumbing: Plumbing, repairs: [Repair], planned: Plan) -> Text {
   var work = List<Text>()
-  for at, round in schedule.rounds {
+  for at, round in planned.rounds {
     work.push(round_title(plumbing, at, round))
     for line in round_details(corridor, plumbing, repairs, round) { work.push("  {line}") }
   }
 
-  owed = notices.for_rounds(corridor.rooms, plumbing, schedule.rounds)
+  owed = notices.for_rounds(corridor.rooms, plumbing, planned.rounds)
   sections([
     ("Work rounds", work),
-    ("Not planned", schedule.unplanned.flat_map(id => unplanned_lines(corridor, repairs[id]))),
+    ("Not planned", planned.unplanned.flat_map(id => unplanned_lines(corridor, repairs[id]))),
     ("Notices", owed.map(notice => notice_line(corridor, notice))),
     ("Tag problems", tag_problems(corridor, plumbing)),
   ])
@@ -134,14 +134,22 @@ fn reason_lines(repair: Repair, reason: Str, details: [Text] = []) -> List<Text>
 
 fn notice_line(corridor: Corridor, notice: Notice) -> Text {
   noun = if notice.rounds.size == 1 { "round" } else { "rounds" }
-  warning(corridor, notice.room, "during {noun} {with_and(notice.rounds.map(at => "{at + 1}"))}")
+  notice_text(
+    corridor,
+    notice.room,
+    "during {noun} {with_and(notice.rounds.map(at => "{at + 1}"))}",
+  )
 }
 
 fn timed_notice_line(corridor: Corridor, notice: TimedNotice) -> Text {
-  warning(corridor, notice.room, "on {with_and(notice.times.map(span => times.span_text(span)))}")
+  notice_text(
+    corridor,
+    notice.room,
+    "on {with_and(notice.times.map(span => times.span_text(span)))}",
+  )
 }
 
-fn warning(corridor: Corridor, room: RoomId, when: Str) -> Text {
+fn notice_text(corridor: Corridor, room: RoomId, when: Str) -> Text {
   "Room {corridor.rooms[room].name}: Your water will be off for repairs {when}."
 }
 

@@ -12,7 +12,7 @@ pub data Repair { name: Text, rooms: RoomSet, flags: List<Flag> }
 
 pub data Round { valve: ValveId, repairs: List<RepairId> }
 
-pub data Schedule { rounds: List<Round>, unplanned: List<RepairId> }
+pub data Plan { rounds: List<Round>, unplanned: List<RepairId> }
 
 // Whether we know which rooms have to be dry.
 pub fn Repair.is_located(self) -> Bool {
@@ -55,7 +55,7 @@ spec fn has_sound_ends(flags: [Flag]) -> Bool {
   every flag in flags { flag.flaw is not :missing_end(_) | :backwards }
 }
 
-pub fn schedule(plumbing: Plumbing, repairs: [Repair]) -> Schedule {
+pub fn plan(plumbing: Plumbing, repairs: [Repair]) -> Plan {
   // A round has exactly the repairs that need its valve, and no valve is closed for nothing.
   claim every round in result.rounds {
     0 <= round.valve < plumbing.valves.size
@@ -110,7 +110,7 @@ pub fn schedule(plumbing: Plumbing, repairs: [Repair]) -> Schedule {
   }
 
   unplanned = List.filled_by(repairs.size, id => id).filter(id => choices[id] is none)
-  Schedule { rounds, unplanned }
+  Plan { rounds, unplanned }
 }
 
 proof fn positions_never_tie(plumbing: Plumbing, a: Repair, b: Repair) {
