@@ -34,7 +34,7 @@ pub spec fn Shutoff.may_start(self, start: Int) -> Bool {
   keeps_promises(start, @minutes + @refill, @promised)
 }
 
-pub fn Shutoff.new(minutes: Int, promised: [Hours], refill: Int = 0) -> Shutoff {
+pub fn Shutoff.new(minutes: Int, promised: [Hours], refill: Int) -> Shutoff {
   require minutes > 0, refill >= 0
   claim result.minutes == minutes and result.refill == refill and result.promised == promised
 
