@@ -1,46 +1,101 @@
 # Water shutoff room notices
 
-`shutoff` expands a hotel's handwritten valve tags, such as 201-218 or 3A-3F, into a plumbing map. It
-picks the valve for each repair, and prints work rounds and guests' notices in corridor order, which
-is the order of glibc's `strverscmp`. So it needs Linux with glibc, and a C compiler to build.
+`shutoff` plans plumbing repairs in a hotel whose guests are home at all hours. It reads the handwritten
+tags on the valves, such as 201-218 or 3A-3F, against the real room list. For each repair, it picks the
+working valve that leaves the fewest rooms dry, and writes a notice for each guest who loses water. It can
+also give the work days and times that fit the plumber's shifts, and that avoid the hours when a guest
+was promised water.
+
+It has three commands:
+
+- `map` shows which valves feed which, and what's wrong with their tags.
+- `plan` groups the repairs into rounds, and prints those and the notices. Each round closes one valve,
+  which is opened again before the next.
+- `schedule` does what `plan` does, with days and times.
+
+The choice of valves, who gets a notice and the keeping of promises are [proved](#whats-proved). Reading
+the files and printing the reports are [only tested](#whats-only-tested). Nothing can check that a tag
+matches the real pipes, so read the [limits](#limits) before you rely on a plan.
+
+## An example
+Rooms are put in corridor order, which is the order of glibc's `strverscmp`. So the program needs Linux with
+glibc, and a C compiler to build. This builds it as tmp/main, and goes to the example's folder:
 
     stet build
-    tmp/main map sample/rooms.csv sample/valves.csv
-    tmp/main plan sample/rooms.csv sample/valves.csv sample/repairs.csv
-    tmp/main schedule sample/rooms.csv sample/valves.csv sample/repairs.csv sample/shifts.csv
+    cd sample/small
 
-Keep the folder main.foreign beside the program. It has the C code, which runs in a sandbox.
+If you move the program, keep the folder main.foreign beside it. That has the C code, which runs in a
+sandbox.
 
-The sample has some bad tags on purpose. Part of its plan is:
+The example has four files. rooms.csv lists the real rooms, and the guest in 101 is promised water until
+09:30:
 
-    Round 3: close Floor 2
-      Water off: 201 to 218 (6 rooms)
-      Repair in 210: Running toilet
-      Repair in 202: Shower mixer
-      Repair in 203, 209: Leak in the party wall
+    room,occupied,needs water
+    101,yes,08:00-09:30
+    102,no,
+    103,yes,
+    201,yes,
+    202,yes,
 
-    Room 209: Your water will be off for repairs during round 3.
+valves.csv has each valve's tag, and the minutes that its pipes take to refill:
 
-    2 West: "209-219" names 219, which isn't a room
+    valve,rooms,stuck,refill
+    Main,101-202,no,30
+    Floor 1,101-103,no,15
+    Bath 102,102,yes,
+    Floor 2,201-202,no,
 
-2 West isn't trusted, so the toilet in 210 takes the whole floor's water. When a tag names a room that
-doesn't exist, find out where the valve's pipe really ends, and put that room in the file, as in
-209-218. Do the same for a repair.
+repairs.csv has the work to be done:
 
-Each round closes one valve, which is opened again before the next round.
+    repair,rooms,minutes
+    Running toilet,102,30
+    Dripping tap,103,20
 
-`schedule` does what `plan` does, with days and times. Room 209 needs water until 12:30, and Floor 2
-takes 20 minutes to refill, so it prints:
+shifts.csv says when the plumber is there:
+
+    date,hours
+    2027-01-11,08:00-12:00
+
+Bath 102 is stuck, so both repairs need Floor 1, and they share a round. Room 102 is vacant, so it gets no
+notice:
+
+    $ ../../tmp/main plan rooms.csv valves.csv repairs.csv
+    Work rounds
+      Round 1: close Floor 1
+        Water off: 101 to 103 (3 rooms)
+        Repair in 102: Running toilet
+        Repair in 103: Dripping tap
+
+    Notices
+      Room 101: Your water will be off for repairs during round 1.
+      Room 103: Your water will be off for repairs during round 1.
+
+In the schedule, the round waits for the promise to end, and the notices include the refill:
+
+    $ ../../tmp/main schedule rooms.csv valves.csv repairs.csv shifts.csv
+    Work rounds
+      Round 1: close Floor 1
+        When: Mon 2027-01-11 09:30 to 10:20
+        Refill: Mon 2027-01-11 10:20 to 10:35
+        Water off: 101 to 103 (3 rooms)
+        Repair in 102: Running toilet
+        Repair in 103: Dripping tap
 
     Timetable
-      Mon 2027-01-11 08:00 to 08:45: round 2, close Floor 1
-      Mon 2027-01-11 08:45 to 09:05: round 1, close Annex
-      Mon 2027-01-11 13:00 to 16:30: round 3, close Floor 2
+      Mon 2027-01-11 09:30 to 10:20: round 1, close Floor 1
 
-    Room 209: Your water will be off for repairs on Mon 2027-01-11 13:00 to 16:50.
+    Notices
+      Room 101: Your water will be off for repairs on Mon 2027-01-11 09:30 to 10:35.
+      Room 103: Your water will be off for repairs on Mon 2027-01-11 09:30 to 10:35.
+
+The files directly in sample/ describe a larger hotel, with some bad tags on purpose. Run `map` on its
+rooms.csv and valves.csv to see how those are reported.
+
+The exit code is 1 if `map` finds a problem or `plan` or `schedule` leaves a repair unplanned, and the
+report is still complete. It's 2 for bad input, 3 if output was lost, and otherwise 0.
 
 ## The files
-They're CSV in UTF-8, with a header. Other columns and blank rows are ignored.
+The files are CSV in UTF-8, with a header. Other columns and blank rows are ignored.
 
 | File | Columns |
 |-|-|
@@ -53,6 +108,7 @@ between them. So a cell that holds a line break is refused if it begins with a l
 spaces aside. That goes for every file, and for ignored columns too. The message gives the line where the
 row starts. A note of several lines that begins with a word is accepted.
 
+## Tags and their problems
 A `rooms` cell lists rooms and ranges, as in `101; 201-218` or `"101, 201-218"`. A range covers each
 real room that sorts between its ends, so 1-12 covers 3A, and 201-218 doesn't cover 218A.
 
@@ -63,11 +119,14 @@ one further upstream. A repair whose rooms are in doubt isn't planned.
 |-|-|-|
 | Two valves overlap without nesting | 101-103 and 103-104 | Yes, both |
 | An end, or a single room, isn't a real room | 209-219, when the last is 218 | Yes |
-| … and isn't written like the nearest room in the range | 201-2018, when the last is 218, or 3A-3f | Yes |
-| Zero padding is inconsistent | 01-12, when the rooms are 01, 02, 3 and 12 | No |
-| … and decides whether a room is covered | 1-12, when one room is 03, or 05-12, when one is 3A | Yes |
-| … but only leaves out unpadded rooms that are unlike its ends | 01-09, when one room is 3A | No |
+| Zero padding decides whether a room is covered | 1-12, when one room is 03, or 05-12, when one is 3A | Yes |
+| Zero padding leaves out only unpadded rooms that are unlike the ends | 01-09, when one room is 3A | No |
+| Zero padding is inconsistent, but changes nothing | 01-12, when the rooms are 01, 02, 3 and 12 | No |
 | A range is backwards, covers nothing, or has two readings | 218-201 | Yes |
+
+Any end that isn't a room leaves its tag in doubt. Find out where the valve's pipe really ends, and put
+that room in the file, as in 209-218. Do the same for a repair. If the end also isn't written like the
+nearest room in the range, as in 201-2018 or 3A-3f, a second flag says that it may be a slip.
 
 The rooms of a tag that's in doubt still count for overlaps. 218-209 has those of 209-218, but a
 backwards range with a missing end, such as 201-18, has none.
@@ -81,11 +140,8 @@ A round repeats the flags that leave no doubt, so heed each "Check the tag" befo
 A list of rooms shortens three or more neighbors, as in "08 to 12". A run breaks where the names change
 their pattern or their zero padding, as in "1 to 3, 3A, 4" or "01, 03, 2".
 
-The exit code is 1 if `map` finds a problem or `plan` or `schedule` leaves a repair unplanned, and the
-report is still complete. It's 2 for bad input, 3 if output was lost, and otherwise 0.
-
 ## Days and times
-`schedule` also reads these, which `map` and `plan` ignore.
+`schedule` also reads these columns, which `map` and `plan` ignore.
 
 | File | Columns |
 |-|-|
@@ -110,11 +166,7 @@ promise.
 
 Only the closed valve's own refill counts. The plumber doesn't wait for it, so the next round may start
 at once, and it may run past the end of a shift. A round's length, its "When" and the timetable are
-the plumber's working time. A refill that isn't 0 has its own line:
-
-    Round 3: close Floor 2
-      When: Mon 2027-01-11 13:00 to 16:30
-      Refill: Mon 2027-01-11 16:30 to 16:50
+the plumber's working time. A refill that isn't 0 has its own line.
 
 Notices include refills, and a room's times that touch or overlap are joined.
 
@@ -163,7 +215,7 @@ blank, ends the warning.
 - Promises are read from one column alone. Those under a blank heading, or in a second column such as
   `needs water 2`, are ignored with no warning.
 - Today's date isn't checked, so a past date in the shifts file gets work. Remove old shifts, and check
-  each year.
+  that each date has the right year.
 - Clock changes are ignored, so every day has 24 hours.
 - Occupancy is the same on every date.
 - A round that's been placed never moves, though another order of placing might fit more.
@@ -178,7 +230,7 @@ really on its pipe, as 201-218 leaves out 218A, that guest gets no notice, and m
 These assume that the C code's answers all agree with one order of names. That they do, and that it's
 `strverscmp`'s order, is only tested.
 
-- Sorting the room list loses no room, repeats none, and keeps each one's occupancy.
+- Sorting the room list loses no room, repeats none, and keeps each one's occupancy and promises.
 - A tag covers exactly the real rooms between the ends of its ranges, even if two real ends are
   written backwards. A backwards range is flagged, and covers nothing if an end is missing. The
   exception is a range that can be read in two ways with all its ends real, which is flagged as having
@@ -244,8 +296,8 @@ That the longest round goes first, when "Water is needed in" appears and which r
 the rounds stay in corridor order are only tested too.
 
 ## What's only tested
-Besides what's named above: reading the files, the warning on headings, all of the printing, and the
-exit codes.
+Besides what's named above, reading the files, the warning on headings, all of the printing and the exit
+codes are only tested. The tests include the example on this page, and these wider checks:
 
 - All that `map` and `plan` print, and their exit codes, are compared with a separate, slow model on
   generated hotels of up to seven rooms, named like 9, 09, 3A, B-9 or 2-10 (src/model.tests). Their
@@ -269,10 +321,26 @@ exit codes.
 
   | Rooms | Tags | `map` | `plan` | `schedule` | Memory |
   |-|-|-|-|-|-|
-  | 2,000, from 101A to 2050B | 2,000, like 101-A | 1.3 s | 1.2 s | 1.2 s | 120 MB |
-  | 3,000, from 101A to 3050B | 3,000, like 101-A | 2.2 s | 2.2 s | 2.2 s | 270 MB |
-  | 4,800, from 1A to 800F | 800, like 3A-F | 0.6 s | 0.6 s | 0.7 s | 120 MB |
-  | 9,996, from 1A to 1666F | 1,666, like 3A-F | 2.0 s | 2.0 s | 2.0 s | 530 MB |
+  | 2,000, from 101A to 2050B | 2,000, like 101-A | 1.2 s | 1.2 s | 1.2 s | 30 MB |
+  | 3,000, from 101A to 3050B | 3,000, like 101-A | 2.0 s | 2.0 s | 2.0 s | 60 MB |
+  | 4,800, from 1A to 800F | 800, like 3A-F | 0.6 s | 0.5 s | 0.5 s | 35 MB |
+  | 9,996, from 1A to 1666F | 1,666, like 3A-F | 1.4 s | 1.5 s | 1.6 s | 110 MB |
 
-That no name with a zero byte reaches C is checked at run time, on every call. Nothing can check that
-a tag matches the real pipes.
+That no name with a zero byte reaches C is checked at run time, on every call.
+
+## The code
+To check a change, run `stet prove --thorough` and then `stet test --thorough --scripts`. NOTES.md has the
+rules that must always hold.
+
+| Job | Modules in src/ |
+|-|-|
+| Running a command | main |
+| Reading the files | input, sheet, times, punctuation |
+| Ordering and holding rooms | corridor, version_order, spelling, room_set, room_index, spans |
+| Expanding a tag | ranges, range_ends, range_padding, flaws |
+| Choosing valves and rounds | plumbing, overlaps, rounds |
+| Giving the rounds times | timetable, diary, promises |
+| Writing the results | notices, report |
+
+A module's tests are beside it. Those that run a whole command are in src/end_to_end/, by subject, and
+the scripts in test/ run the built program.
