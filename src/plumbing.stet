@@ -102,6 +102,8 @@ pub proof fn same_shutoff_same_valve(plumbing: Plumbing, a: RoomSet, b: RoomSet,
     (mine, theirs) = (plumbing.valves[one].rooms, plumbing.valves[other].rooms)
     if mine.has(shared) and theirs.has(shared) and mine.size == theirs.size {
       smaller_is_inside(mine, theirs, shared)
+
+      // Each is inside the other, so both repairs had the same two valves to choose from.
       smaller_is_inside(theirs, mine, shared)
     }
   }

@@ -19,13 +19,9 @@ pub fn padding_flaws(corridor: Corridor, ends: Ends, covered: [RoomId]) -> List<
 
   at_ends = clash_of_ends(ends) + repadded_ends(corridor, ends)
 
-  // A single missing room isn't a range, so it leaves nothing out. Any twin is named in `at_ends`.
+  // A single missing room isn't a range, so a missing 3 isn't said to leave out 03.
   is_missing_room = ends.first == ends.last and covered.is_empty()
-  disputed: List<RoomId> = if is_missing_room {
-    []
-  } else {
-    disputed_rooms(corridor, ends, covered)
-  }
+  disputed = if is_missing_room { [] } else { disputed_rooms(corridor, ends, covered) }
 
   match first_misplaced(corridor, ends, covered, disputed) {
     some(room) => at_ends + [:misplaced(corridor.rooms[room].name)]

@@ -44,6 +44,11 @@ pub fn expand(corridor: Corridor, written: Str) -> Expansion {
   spec var meanings = List<Meaning>()
   if ranges.is_empty() { flags.push(Flag { range: written, flaw: :no_rooms }) }
   for range in ranges {
+    // Each part has the rooms of its range's meaning. The proof is slow without this.
+    invariant parts.size == meanings.size and every at, part in parts {
+      every id: RoomId { part.has(id) == meanings[at].rooms.has(id) }
+    }
+
     meaning = expand_range(corridor, range)
     spec meanings += [meaning]
     parts.push(RoomSet.of(meaning.rooms))
@@ -108,8 +113,6 @@ fn expand_range(corridor: Corridor, range: Str) -> Meaning {
 
   var meanings = List<Meaning>()
   for ends in candidates {
-    invariant every meaning in meanings { meaning.is_reading_of(range, corridor) }
-
     invariant every order: Order {
       if corridor.is_sorted_by(order) and answers_follow(order) {
         every meaning in meanings { meaning.is_exact(corridor, order) }

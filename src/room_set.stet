@@ -66,7 +66,6 @@ pub fn RoomSet.rooms(self) -> List<RoomId> {
     invariant found.size == @runs[..at].sum(each => each.end - each.start)
 
     for next in run.start..run.end {
-      invariant found.size == @runs[..at].sum(each => each.end - each.start) + next - run.start
       invariant every room: RoomId {
         found.has(room) == (is_inside(room, @runs[..at]) or run.start <= room < next)
       }
